@@ -1,0 +1,12 @@
+// Short ways to write dates and times in tests.
+import time { Date }
+import ./wall_clock { Period, Time }
+
+pub fn today() -> Date { Date.of(2027, 1, 6) else panic("that's a date") }
+
+// Takes a time of day, for today, or a date and a time.
+pub fn when(text: Str) -> Time {
+  wall_clock.parse(text) else wall_clock.parse("{today()} {text}") else panic("that's a time")
+}
+
+pub fn period(from: Str, to: Str) -> Period { Period { from: when(from), to: when(to) } }
