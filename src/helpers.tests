@@ -1,5 +1,6 @@
 // Short ways to write dates and times in tests.
 import time { Date }
+import ./timetable { Day, Hours }
 import ./wall_clock { Period, Time }
 
 pub fn today() -> Date { Date.of(2027, 1, 6) else panic("that's a date") }
@@ -10,3 +11,11 @@ pub fn when(text: Str) -> Time {
 }
 
 pub fn period(from: Str, to: Str) -> Period { Period { from: when(from), to: when(to) } }
+
+pub fn school_day() -> Day {
+  Day {
+    span: wall_clock.whole_day(today()),
+    morning: Hours { starts: when("08:45"), roll_closes: when("09:15"), ends: when("12:00") },
+    afternoon: Hours { starts: when("13:00"), roll_closes: when("13:15"), ends: when("15:30") },
+  }
+}

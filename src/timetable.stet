@@ -1,0 +1,30 @@
+// The two sessions of the day that's being coded.
+import ./wall_clock { Period, Time }
+
+pub type Session = morning | afternoon
+
+pub data Hours { starts: Time, roll_closes: Time, ends: Time } where starts <= roll_closes < ends
+
+pub fn Hours.period(self) -> Period { Period { from: @starts, to: @ends } }
+
+// `span` runs from midnight to midnight.
+pub data Day { span: Period, morning: Hours, afternoon: Hours }
+  where span.from <= morning.starts
+    and morning.ends <= afternoon.starts
+    and afternoon.ends <= span.to
+
+pub fn Day.hours(self, session: Session) -> Hours {
+  match session {
+    :morning => @morning
+    :afternoon => @afternoon
+  }
+}
+
+// The times at which an arrival belongs to this session. One at lunchtime is early for the
+// afternoon.
+pub fn Day.arrival_window(self, session: Session) -> Period {
+  match session {
+    :morning => Period { from: @span.from, to: @morning.ends }
+    :afternoon => Period { from: @morning.ends, to: @span.to }
+  }
+}
