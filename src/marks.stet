@@ -1,40 +1,102 @@
 // Decides one student's mark for one session.
 import ./timetable { Day, Session }
-import ./wall_clock { Time }
+import ./wall_clock { Period, Time }
 
 pub type Mark = present | late | excused | unexcused
 
-// `arrived` is the first arrival that belongs to the session.
-pub data Decision { mark: Mark, arrived: Time? }
+// `arrived` is the first arrival that belongs to the session. For an unexcused absence, `gap` is
+// the first moment that the student missed with no excuse.
+pub data Decision { mark: Mark, arrived: Time?, gap: Time? = none }
 
 // Whether the student turned up for this session by `limit`.
-pub spec fn came_by(day: Day, session: Session, arrivals: [Time], limit: Time) -> Bool {
+pub spec fn came_by(day: Day, session: Session, arrivals: [Time], limit: Int) -> Bool {
   earliest = if session is :morning { day.span.from } else { day.morning.ends }
   any arrival in arrivals { earliest <= arrival <= limit }
 }
 
-// The arrivals may be in any order, and from any day.
-pub fn decide(day: Day, session: Session, arrivals: [Time]) -> Decision {
+pub spec fn is_covered(excuses: [Period], moment: Int) -> Bool {
+  any excuse in excuses { excuse.from <= moment < excuse.to }
+}
+
+// Returns the first moment of `missed` that no excuse covers. Excuses that touch or overlap add up.
+fn first_gap(excuses: [Period], missed: Period) -> Time? {
+  claim if result is some(gap) {
+    missed.from <= gap < missed.to and not is_covered(excuses, gap)
+  }
+
+  claim every moment in missed.from..(result else missed.to) { is_covered(excuses, moment) }
+
+  var reached = missed.from
+  while reached < missed.to {
+    invariant missed.from <= reached
+    invariant every moment in missed.from..reached { is_covered(excuses, moment) }
+
+    covering = excuses.first_where(excuse => excuse.has(reached)) else return reached
+    reached = covering.to
+  }
+
+  none
+}
+
+// The arrivals and excuses may be in any order, and from any day.
+pub fn decide(day: Day, session: Session, arrivals: [Time], excuses: [Period]) -> Decision {
   spec own_hours = if session is :morning { day.morning } else { day.afternoon }
   claim (result.mark is :present) == came_by(day, session, arrivals, own_hours.starts)
   claim (result.mark is :present | :late) == came_by(day, session, arrivals, own_hours.roll_closes)
 
+  // An absence is excused just when the student had arrived, or had an excuse, at every moment.
+  claim if result.mark is :excused {
+    every moment in own_hours.starts..own_hours.ends {
+      came_by(day, session, arrivals, moment) or is_covered(excuses, moment)
+    }
+  }
+
+  claim if result.mark is :unexcused {
+    result.gap is some(gap)
+      and own_hours.starts <= gap < own_hours.ends
+      and not came_by(day, session, arrivals, gap)
+      and not is_covered(excuses, gap)
+  }
+
   hours = day.hours(session)
   window = day.arrival_window(session)
   arrived = arrivals.filter(arrival => window.has(arrival)).min()
-  mark: Mark = match arrived {
-    some(moment) if moment <= hours.starts => :present
-    some(moment) if moment <= hours.roll_closes => :late
-    else => :unexcused
+  if arrived is some(moment) and moment <= hours.roll_closes {
+    return Decision { mark: if moment <= hours.starts { :present } else { :late }, arrived }
   }
 
-  Decision { mark, arrived }
+  missed = Period { from: hours.starts, to: min(arrived else hours.ends, hours.ends) }
+  gap = first_gap(excuses, missed)
+  Decision { mark: if gap is none { :excused } else { :unexcused }, arrived, gap }
 }
 
-// However many arrivals are added after the morning has ended, the morning is decided as before.
-pub proof fn afternoon_arrivals_leave_the_morning_alone(day: Day, before: [Time], after: [Time]) {
+// However many arrivals are added after the morning has ended, the morning keeps its mark.
+pub proof fn afternoon_arrivals_leave_the_morning_alone(
+  day: Day,
+  before: [Time],
+  after: [Time],
+  excuses: [Period],
+) {
   require every arrival in before { after.has(arrival) }
   require every arrival in after { before.has(arrival) or arrival >= day.morning.ends }
 
-  claim decide(day, :morning, after) == decide(day, :morning, before)
+  claim decide(day, :morning, after, excuses).mark == decide(day, :morning, before, excuses).mark
+}
+
+// Adding or removing excuses that lie outside a session never changes its mark.
+pub proof fn excuses_stay_in_their_sessions(
+  day: Day,
+  session: Session,
+  arrivals: [Time],
+  before: [Period],
+  after: [Period],
+) {
+  spec hours = if session is :morning { day.morning } else { day.afternoon }
+
+  require every excuse in before { after.has(excuse) }
+  require every excuse in after {
+    before.has(excuse) or excuse.to <= hours.starts or excuse.from >= hours.ends
+  }
+
+  claim decide(day, session, arrivals, after).mark == decide(day, session, arrivals, before).mark
 }

@@ -1,9 +1,12 @@
-import ./helpers { school_day, when }
+import ./helpers { period, school_day, when }
 
 // Returns the morning's mark and the afternoon's.
-fn marks(arrivals: [Str]) -> (Mark, Mark) {
+fn marks(arrivals: [Str], excuses: [Period] = []) -> (Mark, Mark) {
   times = arrivals.map(text => when(text))
-  (decide(school_day(), :morning, times).mark, decide(school_day(), :afternoon, times).mark)
+  (
+    decide(school_day(), :morning, times, excuses).mark,
+    decide(school_day(), :afternoon, times, excuses).mark,
+  )
 }
 
 test "the start and the close of roll call are both in the student's favor" {
@@ -26,4 +29,32 @@ test "a session's first arrival decides, whatever the order" {
 
 test "another day's arrivals don't count" {
   expect marks(["2027-01-05 23:59", "2027-01-07 08:30"]) == (:unexcused, :unexcused)
+}
+
+test "an excuse counts only for the sessions that it covers" {
+  expect marks([], [period("08:45", "12:00")]) == (:excused, :unexcused)
+  expect marks([], [period("13:00", "15:30")]) == (:unexcused, :excused)
+  expect marks([], [period("2027-01-04 00:00", "2027-01-09 00:00")]) == (:excused, :excused)
+  expect marks([], [period("2027-01-05 00:00", "00:00")]) == (:unexcused, :unexcused)
+}
+
+test "an excuse for part of a session has to cover all the time that was missed" {
+  dentist = period("08:00", "10:30")
+  expect marks([each("10:00", "10:30")], [dentist]).0 == :excused
+  expect marks([each("10:31", "13:00")], [dentist]).0 == :unexcused
+  expect marks(["10:00"], [period("08:46", "10:30")]).0 == :unexcused
+  expect decide(school_day(), :morning, [], [dentist]).gap == when("10:30")
+}
+
+test "excuses add up if they leave no gap" {
+  expect marks([], [period("10:00", "12:00"), period("08:00", "10:00")]).0 == :excused
+  expect marks([], [period("10:01", "12:00"), period("08:00", "10:00")]).0 == :unexcused
+}
+
+test "the time after school needs no excuse" {
+  expect marks(["16:00"], [period("13:00", "15:30")]).1 == :excused
+}
+
+test "a student who comes in time is present or late, even with an excuse" {
+  expect marks(["08:30", "13:10"], [period("08:00", "16:00")]) == (:present, :late)
 }
