@@ -1,0 +1,72 @@
+// An arrival or an excuse with its corrections, and the rule for which correction wins.
+import ./wall_clock { Time }
+
+// A correction replaces the record's whole value, or cancels the record if `value` is none.
+pub data Correction<T> { id: Text, effective: Time, value: T?, note: Text = "" }
+
+// T is an arrival's Time or an excuse's Period.
+pub data Record<T> { id: Text, original: T, note: Text = "", corrections: List<Correction<T>> = [] }
+
+// The highest id breaks a tie. A longer id is higher, so that C10 beats C9.
+fn Correction.outranks(self, other: Correction<T>) -> Bool {
+  (@effective, @id.size, @id[..]) > (other.effective, other.id.size, other.id[..])
+}
+
+// Returns the position of the correction that applies at `as_of`.
+pub fn Record.winner(self, as_of: Time) -> Size? {
+  claim (result is none) == every correction in @corrections { correction.effective > as_of }
+  claim if result is some(at) {
+    at < @corrections.size and @corrections[at].effective <= as_of and every other in @corrections {
+      other.effective > as_of or not other.outranks(@corrections[at])
+    }
+  }
+
+  var best: Size? = none
+  for at, correction in @corrections {
+    if correction.effective > as_of { continue }
+    if best is some(leader) and not correction.outranks(@corrections[leader]) { continue }
+    best = at
+  }
+
+  best
+}
+
+// Returns what the record says at `as_of`, or none if it's canceled.
+pub fn Record.current<T: Copy + Equal>(self, as_of: Time) -> T? {
+  claim if every correction in @corrections { correction.effective > as_of } {
+    result == @original
+  } else {
+    any latest in @corrections {
+      result == latest.value
+        and latest.effective <= as_of
+        and every other in @corrections { not latest.effective < other.effective <= as_of }
+    }
+  }
+
+  if @winner(as_of) is some(at) { @corrections[at].value } else { @original }
+}
+
+// The same corrections give the same answer in whatever order they were typed in.
+pub proof fn typing_order_is_ignored<T: Copy + Equal>(a: Record<T>, b: Record<T>, as_of: Time) {
+  require a.original == b.original
+  require every correction in a.corrections { b.corrections.has(correction) }
+  require every correction in b.corrections { a.corrections.has(correction) }
+  require every first in a.corrections {
+    every second in a.corrections { first.id != second.id or first == second }
+  }
+
+  claim a.current(as_of) == b.current(as_of)
+}
+
+// What became of a correction. The Text is the winner's id.
+pub type Outcome = applies | not_yet | overruled(Text) | lost_tie(Text) | repeats(Text)
+
+pub fn Record.outcome<T: Equal>(self, at: Size, as_of: Time) -> Outcome {
+  correction = @corrections[at]
+  if correction.effective > as_of { return :not_yet }
+  winner_at = @winner(as_of) else panic("this correction is in effect, so there's a winner")
+  winner = @corrections[winner_at]
+  if at == winner_at { return :applies }
+  if correction.effective < winner.effective { return :overruled(winner.id) }
+  if correction.value == winner.value { :repeats(winner.id) } else { :lost_tie(winner.id) }
+}
