@@ -1,0 +1,47 @@
+// Joins the rules: corrects a student's records, and then decides each session from them.
+import ./marks { Decision }
+import ./records { Record }
+import ./timetable { Day, Session }
+import ./wall_clock { Period, Time }
+
+pub data Student {
+  id: Text,
+  name: Text,
+  arrivals: List<Record<Time>> = [],
+  excuses: List<Record<Period>> = [],
+}
+
+spec fn came_by(student: Student, day: Day, session: Session, as_of: Time, limit: Time) -> Bool {
+  earliest = if session is :morning { day.span.from } else { day.morning.ends }
+  any record in student.arrivals {
+    record.current(as_of) is some(arrival) and earliest <= arrival <= limit
+  }
+}
+
+pub fn Student.decide(self, day: Day, session: Session, as_of: Time) -> Decision {
+  spec hours = if session is :morning { day.morning } else { day.afternoon }
+  claim (result.mark is :present) == came_by(self, day, session, as_of, hours.starts)
+  claim (result.mark is :present | :late) == came_by(self, day, session, as_of, hours.roll_closes)
+
+  // Nobody is excused without an excuse of their own that still stands and reaches this session.
+  claim if result.mark is :excused {
+    any record in @excuses {
+      record.current(as_of) is some(excuse)
+        and excuse.from < hours.ends
+        and hours.starts < excuse.to
+    }
+  }
+
+  // Nobody whose excuse covers the whole session is marked unexcused.
+  claim if result.mark is :unexcused {
+    every record in @excuses {
+      not (record.current(as_of) is some(excuse)
+        and excuse.from <= hours.starts
+        and hours.ends <= excuse.to)
+    }
+  }
+
+  arrivals = @arrivals.filter_map(record => record.current(as_of))
+  excuses = @excuses.filter_map(record => record.current(as_of))
+  marks.decide(day, session, arrivals, excuses)
+}
