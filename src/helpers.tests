@@ -19,3 +19,11 @@ pub fn school_day() -> Day {
     afternoon: Hours { starts: when("13:00"), roll_closes: when("13:15"), ends: when("15:30") },
   }
 }
+
+// This file describes `school_day`.
+pub const sessions_csv = """
+  session,starts,roll_closes,ends,present,late,excused,unexcused
+  morning,08:45,09:15,12:00,AM,L,E,U
+  afternoon,13:00,13:15,15:30,PM,l,e,u
+
+  """

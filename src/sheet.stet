@@ -1,0 +1,51 @@
+// Reads a CSV file a row at a time, and collects what's wrong with it.
+import csv
+import unicode
+
+// Each problem is a line for the clerk that says where it is.
+pub data BadFile { problems: List<Text> }
+
+pub data BadRow { message: Text }
+
+pub type Row { reader: read csv.Reader }
+
+// A column that the file doesn't have reads as empty.
+pub fn Row.optional(self, column: Str) -> Text { unicode.trim(@reader.get(column) else "") }
+
+pub fn Row.required(self, column: Str) -> Text {
+  cell = @optional(column)
+  if cell.is_empty() { fail BadRow { message: "the {column} column is empty" } }
+  cell
+}
+
+// `expected` describes what `parse` accepts.
+pub fn Row.parsed<T: Owned>(self, column: Str, expected: Str, parse: fn(Str) -> T?) -> T {
+  cell = @required(column)
+  parse(cell) else fail BadRow { message: "{column} is \"{cell}\", but should be {expected}" }
+}
+
+// Fails after the last row if any was bad, so that the clerk can mend them all at once. Columns
+// that aren't in `columns` are allowed.
+pub fn each_row(file: Str, text: Str, columns: [Str], handle: fn(Row) fails BadRow) {
+  var problems = List<Text>()
+  {
+    var reader = csv.named_reader(text, ',')
+    reader.rename_columns(name => unicode.trim(name).lower_ascii())
+    missing = columns.filter(column => not reader.names.any(name => name == column))
+    if not missing.is_empty() {
+      fail BadFile {
+        problems: ["{file}: the first line lacks these columns: {missing.join(", ")}"],
+      }
+    }
+
+    while reader.next() {
+      // A spreadsheet saves a row that was cleared as a line of commas.
+      if reader.row.all(cell => cell.is_blank()) { continue }
+      handle(Row { reader }) catch e { problems.push("{file} line {reader.line}: {e.message}") }
+    }
+  } catch csv.ParseError(e) {
+    problems.push("{file} line {e.line}: {e.kind.message()}")
+  }
+
+  if not problems.is_empty() { fail BadFile { problems } }
+}
