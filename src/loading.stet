@@ -1,0 +1,146 @@
+// Reads the students and their records, and checks that they refer to each other properly.
+import ./records { Correction, Record }
+import ./register { Student }
+import ./sheet { BadRow, Row }
+import ./wall_clock { Period, Time }
+
+pub const students_file = "students.csv"
+pub const arrivals_file = "arrivals.csv"
+pub const excuses_file = "excuses.csv"
+pub const corrections_file = "corrections.csv"
+
+// The text of each file.
+pub data Files { students: Text, arrivals: Text, excuses: Text, corrections: Text }
+
+// A record that's waiting for its corrections, before it's handed to its student.
+data Filed<T> { student: Text, record: Record<T> }
+
+type Kind = arrival | excuse
+type Action = change | cancel
+
+const date_and_time = "a date and time such as 2027-01-06 08:45"
+const date_or_time = "a date such as 2027-01-06, with or without a time such as 08:45"
+
+fn new_id(row: Row, edit taken: Set<Text>) -> Text {
+  id = row.required("id")
+  if not taken.add(id) { fail BadRow { message: "the id \"{id}\" is used twice" } }
+  id
+}
+
+fn read_arrival(row: Row) -> Time { row.parsed("time", date_and_time, wall_clock.parse) }
+
+fn read_excuse(row: Row) -> Period {
+  from = row.parsed("from", date_or_time, wall_clock.parse_start)
+  to = row.parsed("to", date_or_time, wall_clock.parse_end)
+  if to <= from {
+    fail BadRow { message: "the excuse has to end after it starts" }
+  }
+
+  Period { from, to }
+}
+
+fn read_students(text: Str) -> Map<Text, Student> {
+  var students = Map<Text, Student>(), ids = Set<Text>()
+  sheet.each_row(students_file, text, ["id", "name"], row => {
+    id = new_id(row, edit ids)
+    students[id] = Student { id, name: row.optional("name") }
+  })
+
+  students
+}
+
+fn read_records<T: Owned>(
+  file: Str,
+  text: Str,
+  columns: [Str],
+  students: Map<Text, Student>,
+  read_value: fn(Row) -> T fails BadRow,
+) -> Map<Text, Filed<T>> {
+  var filed = Map<Text, Filed<T>>(), ids = Set<Text>()
+  sheet.each_row(file, text, columns, row => {
+    id = new_id(row, edit ids)
+    student = row.required("student")
+    if not students.has(student) {
+      fail BadRow { message: "there's no student \"{student}\" in {students_file}" }
+    }
+
+    record = Record { id, original: read_value(row), note: row.optional("note") }
+    filed[id] = Filed { student, record }
+  })
+
+  filed
+}
+
+// A value in a column that doesn't apply means that the clerk expected something else to happen.
+fn refuse_values(row: Row, columns: [Str], purpose: Str) {
+  if columns.first_where(column => not row.optional(column).is_empty()) is some(column) {
+    fail BadRow { message: "the {column} column has to be empty to {purpose}" }
+  }
+}
+
+fn add_correction<T: Owned>(
+  row: Row,
+  id: Str,
+  kind: Kind,
+  edit filed: Map<Text, Filed<T>>,
+  read_value: fn(Row) -> T fails BadRow,
+) {
+  target = row.required("record")
+  edit found = filed.get(target) else fail BadRow { message: "there's no {kind.name} \"{target}\"" }
+  effective = row.parsed("effective", date_or_time, wall_clock.parse_start)
+  action = row.parsed("action", "change or cancel", cell => Action.from_name(cell.lower_ascii()))
+  purpose = "{action.name} an {kind.name}"
+  match (action, kind) {
+    (:cancel, _) => refuse_values(row, ["time", "from", "to"], purpose)
+    (:change, :arrival) => refuse_values(row, ["from", "to"], purpose)
+    (:change, :excuse) => refuse_values(row, ["time"], purpose)
+  }
+
+  value: T? = if action is :change { read_value(row) } else { none }
+  found.record.corrections.push(Correction { id, effective, value, note: row.optional("note") })
+}
+
+fn read_corrections(
+  text: Str,
+  edit arrivals: Map<Text, Filed<Time>>,
+  edit excuses: Map<Text, Filed<Period>>,
+) {
+  var ids = Set<Text>()
+  columns = ["id", "kind", "record", "effective", "action", "time", "from", "to"]
+  sheet.each_row(corrections_file, text, columns, row => {
+    id = new_id(row, edit ids)
+    kind = row.parsed("kind", "arrival or excuse", cell => Kind.from_name(cell.lower_ascii()))
+    match kind {
+      :arrival => add_correction(row, id, kind, edit arrivals, read_arrival)
+      :excuse => add_correction(row, id, kind, edit excuses, read_excuse)
+    }
+  })
+}
+
+// Returns the students in their file's order. It stops at the first file that has problems, since
+// those would show up again as unknown ids in the next.
+pub fn read(files: Files) -> List<Student> {
+  var students = read_students(files.students)
+  var arrivals =
+    read_records(arrivals_file, files.arrivals, ["id", "student", "time"], students, read_arrival)
+  var excuses = read_records(
+    excuses_file,
+    files.excuses,
+    ["id", "student", "from", "to"],
+    students,
+    read_excuse,
+  )
+  read_corrections(files.corrections, edit arrivals, edit excuses)
+
+  for _, filed in arrivals {
+    edit student = students.get(filed.student) else panic("each arrival's student was checked")
+    student.arrivals.push(filed.record)
+  }
+
+  for _, filed in excuses {
+    edit student = students.get(filed.student) else panic("each excuse's student was checked")
+    student.excuses.push(filed.record)
+  }
+
+  students.values()
+}
