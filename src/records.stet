@@ -61,12 +61,19 @@ pub proof fn typing_order_is_ignored<T: Copy + Equal>(a: Record<T>, b: Record<T>
 // What became of a correction. The Text is the winner's id.
 pub type Outcome = applies | not_yet | overruled(Text) | lost_tie(Text) | repeats(Text)
 
-pub fn Record.outcome<T: Equal>(self, at: Size, as_of: Time) -> Outcome {
-  correction = @corrections[at]
-  if correction.effective > as_of { return :not_yet }
-  winner_at = @winner(as_of) else panic("this correction is in effect, so there's a winner")
+// Returns an outcome for each correction, in their order.
+pub fn Record.outcomes<T: Equal>(self, as_of: Time) -> List<Outcome> {
+  winner_at = @winner(as_of) else return List.filled(@corrections.size, Outcome.not_yet)
   winner = @corrections[winner_at]
-  if at == winner_at { return :applies }
-  if correction.effective < winner.effective { return :overruled(winner.id) }
-  if correction.value == winner.value { :repeats(winner.id) } else { :lost_tie(winner.id) }
+  List.filled_by(@corrections.size, at => {
+    correction = @corrections[at]
+    if at == winner_at { return Outcome.applies }
+    if correction.effective > as_of { return Outcome.not_yet }
+    if correction.effective < winner.effective { return Outcome.overruled(winner.id) }
+    if correction.value == winner.value {
+      Outcome.repeats(winner.id)
+    } else {
+      Outcome.lost_tie(winner.id)
+    }
+  })
 }

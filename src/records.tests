@@ -19,7 +19,7 @@ fn arrival_at_ten(corrections: [Correction<Time>]) -> Record<Time> {
 
 fn outcome_of(record: Record<Time>, id: Str) -> Outcome {
   at = record.corrections.find_where(correction => correction.id == id) else panic("no such id")
-  record.outcome(at, when("16:00"))
+  record.outcomes(when("16:00"))[at]
 }
 
 test "the latest effective time wins, wherever it's listed and whatever its id" {

@@ -45,7 +45,7 @@ pub fn parse_end(text: Str) -> Time? {
   if Date.parse(text) is some(date) { whole_day(date).to } else { parse(text) }
 }
 
-fn date_of(moment: Time) -> Date { time.date(Moment.from_seconds(moment)) }
+pub fn date_of(moment: Time) -> Date { time.date(Moment.from_seconds(moment)) }
 
 // Leaves out the date if it's `today`, and the seconds if they're zero.
 pub fn show(moment: Time, today: Date? = none) -> Text {

@@ -1,0 +1,143 @@
+// Writes each student's codes, with the reason for each and the records behind it.
+import printf
+import time { Date }
+import ./marks { Decision }
+import ./records { Outcome, Record }
+import ./register { Student }
+import ./school { School }
+import ./timetable { Hours, Session }
+import ./wall_clock { Time }
+
+// The warnings are for what the clerk should look at before trusting the codes.
+pub type Report {
+  pub readonly text: Text = "",
+  pub readonly warnings: Set<Text> = Set(),
+  date: Date,
+  as_of: Time,
+}
+
+// Names and notes come from files, so a line break in one mustn't be able to forge a code.
+fn Report.add_line(edit self, line: Str) { @text.add("{printf.replace_control_chars(line)}\n") }
+
+fn reason(decision: Decision, hours: Hours, date: Date) -> Text {
+  starts = wall_clock.show(hours.starts, date)
+  closes = wall_clock.show(hours.roll_closes, date)
+  arrival = match decision.arrived {
+    some(moment) => "arrived at {wall_clock.show(moment, date)}"
+    none => "no arrival"
+  }
+
+  absence = if decision.arrived is none {
+    arrival
+  } else {
+    "{arrival}, after roll call closed at {closes}"
+  }
+
+  match decision.mark {
+    :present => "present: {arrival}"
+    :late => "late: {arrival}, after the start at {starts}"
+    :excused => "excused absence: {absence}; all the time missed is excused"
+    :unexcused => {
+      gap = decision.gap else panic("an unexcused absence has a gap")
+      "unexcused absence: {absence}; no excuse from {wall_clock.show(gap, date)}"
+    }
+  }
+}
+
+fn outcome_text(outcome: Outcome) -> Text {
+  match outcome {
+    :applies => "applies"
+    :not_yet => "not in effect yet"
+    :overruled(winner) => "overruled by {winner}"
+    :lost_tie(winner) => "lost a tie to {winner}"
+    :repeats(winner) => "same as {winner}"
+  }
+}
+
+fn bracketed(note: Str) -> Text {
+  if note.is_empty() { "" } else { " ({note})" }
+}
+
+// Lists the record if any version of it bears on the session, so that one which a correction took
+// away is still shown.
+fn Report.add_record<T: Copy + Equal>(
+  edit self,
+  kind: Str,
+  record: Record<T>,
+  bears_on_session: fn(T) -> Bool,
+  show: fn(T) -> Text,
+) {
+  is_relevant = bears_on_session(record.original)
+    or record.corrections.any(
+      correction => correction.value is some(value) and bears_on_session(value)
+    )
+  if not is_relevant { return }
+
+  status = match record.current(@as_of) {
+    none => ", now canceled"
+    some(value) => {
+      changed = if value == record.original { "" } else { ", now {show(value)}" }
+      if bears_on_session(value) { changed } else { "{changed}, outside this session" }
+    }
+  }
+
+  @add_line("    {kind} {record.id} {show(record.original)}{bracketed(record.note)}{status}")
+  @add_corrections(kind, record, show)
+}
+
+fn Report.add_corrections<T: Equal>(edit self, kind: Str, record: Record<T>, show: fn(T) -> Text) {
+  for at, outcome in record.outcomes(@as_of) {
+    correction = record.corrections[at]
+    name = "correction {correction.id}, effective {wall_clock.show(correction.effective, @date)}"
+    change = if correction.value is some(value) { show(value) } else { "cancel" }
+    @add_line("      {name}: {change}{bracketed(correction.note)} [{outcome_text(outcome)}]")
+    if outcome is :lost_tie(winner) {
+      @warnings.add(
+        "corrections {correction.id} and {winner} to {kind} {record.id} disagree and have "
+          + "the same effective time, so the higher id, {winner}, was used"
+      )
+    }
+  }
+}
+
+fn Report.add_session(edit self, school: School, student: Student, session: Session) {
+  date = @date
+  hours = school.day.hours(session)
+  decision = student.decide(school.day, session, @as_of)
+  code = school.code(session, decision.mark)
+  @add_line("  {session.name.pad_end(9)}  {code}  {reason(decision, hours, date)}")
+
+  window = school.day.arrival_window(session)
+  for record in student.arrivals {
+    @add_record(
+      "arrival",
+      record,
+      moment => window.has(moment),
+      moment => "at {wall_clock.show(moment, date)}",
+    )
+  }
+
+  for record in student.excuses {
+    @add_record(
+      "excuse",
+      record,
+      period => period.overlaps(hours.period()),
+      period => period.show(date),
+    )
+  }
+}
+
+pub fn write(school: School, students: [Student], as_of: Time) -> Report {
+  date = wall_clock.date_of(school.day.span.from)
+  var report = Report { date, as_of }
+  report.add_line(
+    "Attendance for {date}, with the corrections in effect at {wall_clock.show(as_of)}"
+  )
+  for student in students {
+    report.add_line("")
+    report.add_line("{student.id} {student.name}".trim_end())
+    for session in Session.all { report.add_session(school, student, session) }
+  }
+
+  report
+}
