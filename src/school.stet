@@ -76,6 +76,7 @@ pub fn read(text: Str, date: Date) -> School {
     fail bad_file("the afternoon starts before the morning ends")
   }
 
-  day = Day { span: wall_clock.whole_day(date), morning, afternoon }
-  School { day, morning_codes, afternoon_codes }
+  span = wall_clock.whole_day(date)
+  if morning.starts < span.from or afternoon.ends > span.to { panic("every time is on this date") }
+  School { day: Day { span, morning, afternoon }, morning_codes, afternoon_codes }
 }
