@@ -53,3 +53,22 @@ test "a missing file or a wrong option exits with 2" with scenarios {
     expect refused.exit_code == 2 and refused.stdout == ""
   })
 }
+
+test "a run before the end of the day, or on a day with no arrivals, is warned of" with scenarios {
+  (options, stderr) = each(
+    ("--date 2027-01-06 --as-of 2027-01-06T15:30", ""),
+    (
+      "--date 2027-01-06 --as-of 2027-01-06T15:29",
+      "attendance: warning: the school day isn't over at 2027-01-06 15:29, so codes may change\n",
+    ),
+    (
+      "--date 2027-01-05 --as-of 2027-01-06T15:30",
+      "attendance: warning: nobody arrived on 2027-01-05, so check the date\n",
+    ),
+  )
+  with_example(() => {
+    run = run_command("school {options}")
+    expect run.exit_code == 0 and run.stdout.contains("S4 Dev Patel")
+    expect run.stderr == stderr
+  })
+}

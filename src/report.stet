@@ -5,7 +5,7 @@ import ./marks { Decision }
 import ./records { Outcome, Record }
 import ./register { Student }
 import ./school { School }
-import ./timetable { Hours, Session }
+import ./timetable { Day, Hours, Session }
 import ./wall_clock { Time }
 
 // The warnings are for what the clerk should look at before trusting the codes.
@@ -127,9 +127,26 @@ fn Report.add_session(edit self, school: School, student: Student, session: Sess
   }
 }
 
+// A run that's too early, or for the wrong date, would otherwise look like a day of absences.
+fn Report.check_day(edit self, day: Day, students: [Student]) {
+  as_of = @as_of
+  if as_of < day.afternoon.ends {
+    @warnings.add("the school day isn't over at {wall_clock.show(as_of)}, so codes may change")
+  }
+
+  has_arrivals = students.any(student => {
+    student.arrivals.any(record => record.current(as_of) is some(moment) and day.span.has(moment))
+  })
+
+  if not has_arrivals {
+    @warnings.add("nobody arrived on {@date}, so check the date")
+  }
+}
+
 pub fn write(school: School, students: [Student], as_of: Time) -> Report {
   date = wall_clock.date_of(school.day.span.from)
   var report = Report { date, as_of }
+  report.check_day(school.day, students)
   report.add_line(
     "Attendance for {date}, with the corrections in effect at {wall_clock.show(as_of)}"
   )

@@ -79,6 +79,7 @@ test "every correction is shown with what became of it, and a tie is warned of" 
     "  afternoon  u  unexcused absence: no arrival; no excuse from 13:00",
   ]
   expect report_on(student).warnings.keys() == [
+    "nobody arrived on 2027-01-06, so check the date",
     "corrections C1 and C3 to arrival A1 disagree and have the same effective time, so the higher id, C3, was used",
   ]
 }
