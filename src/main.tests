@@ -72,3 +72,26 @@ test "a run before the end of the day, or on a day with no arrivals, is warned o
     expect run.stderr == stderr
   })
 }
+
+// Changes one byte of one of the example's files, or cuts the file off there.
+test "a damaged file gives either a whole report or no codes" (
+  file: u8,
+  position: u16,
+  new_byte: u8?,
+) with scenarios {
+  (name, contents) = example_files[Int(file) % example_files.size]
+  var damaged = copy contents
+  index = Int(position) % damaged.size
+  if new_byte is some(byte) { damaged[index] = byte } else { damaged.truncate(index) }
+  with_example(() => {
+    write_file("school/{name}", damaged)
+    run = run_command(example_command)
+    if damaged.utf8() is none {
+      expect run.exit_code == 2 and run.stdout == ""
+    } else if run.exit_code == 0 {
+      expect run.stdout.count("\n  morning ") == 4 and run.stdout.count("\n  afternoon ") == 4
+    } else {
+      expect run.exit_code == 1 and run.stdout == "" and run.stderr.contains(".csv")
+    }
+  })
+}
