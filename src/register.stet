@@ -11,10 +11,16 @@ pub data Student {
   excuses: List<Record<Period>> = [],
 }
 
-spec fn came_by(student: Student, day: Day, session: Session, as_of: Time, limit: Time) -> Bool {
+spec fn came_by(student: Student, day: Day, session: Session, as_of: Time, limit: Int) -> Bool {
   earliest = if session is :morning { day.span.from } else { day.morning.ends }
   any record in student.arrivals {
     record.current(as_of) is some(arrival) and earliest <= arrival <= limit
+  }
+}
+
+spec fn is_covered(student: Student, as_of: Time, moment: Int) -> Bool {
+  any record in student.excuses {
+    record.current(as_of) is some(excuse) and excuse.from <= moment < excuse.to
   }
 }
 
@@ -22,6 +28,11 @@ pub fn Student.decide(self, day: Day, session: Session, as_of: Time) -> Decision
   spec hours = if session is :morning { day.morning } else { day.afternoon }
   claim (result.mark is :present) == came_by(self, day, session, as_of, hours.starts)
   claim (result.mark is :present | :late) == came_by(self, day, session, as_of, hours.roll_closes)
+  claim if result.mark is :excused | :unexcused {
+    (result.mark is :excused) == every moment in hours.starts..hours.ends {
+      came_by(self, day, session, as_of, moment) or is_covered(self, as_of, moment)
+    }
+  }
 
   // Nobody is excused without an excuse of their own that still stands and reaches this session.
   claim if result.mark is :excused {
