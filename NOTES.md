@@ -18,3 +18,21 @@
    whenever it was typed in.
 5. An excuse counts only for the sessions that it covers.
 6. No record is silently dropped: if one can't be understood, no codes are printed.
+
+## Other rules that a user would notice
+- An excuse doesn't change a late or present mark. It's still listed beside it.
+- Excuses that touch or overlap add up. One that ends at 10:30 covers an arrival at exactly 10:30.
+- Seconds count: with a start at 08:45, an arrival at 08:45:01 is late. Fractions are refused.
+- Roll call closes at or after its session's start, and before its end. Sessions can't overlap.
+- Times have no zone, so the hour that repeats when clocks go back can't be told apart.
+- A correction replaces the record's whole value, and a later one can undo a cancellation. A
+  correction can't itself be corrected: add another with a later effective time.
+- In a tie, the longer id is the higher, and ids of one length are compared character by character.
+- `--as-of` only selects corrections. Every arrival and excuse in the files is used.
+- A record is listed under each session that it, or any correction to it, falls in.
+- Students are printed in their file's order. Ids are case-sensitive, and unique within their file.
+- Spaces around a cell, empty rows, and the case of column names and keywords are ignored.
+- A bad row stops the run even if it's for another day. The bad rows of the first file that has any
+  are listed together, up to any line that isn't valid CSV.
+- A warning goes to standard error, and the exit code stays 0, if the school day isn't over yet or
+  nobody arrived on the date.
