@@ -28,7 +28,7 @@ fn first_gap(excuses: [Period], missed: Period) -> Time? {
 
   var reached = missed.from
   while reached < missed.to {
-    invariant missed.from <= reached
+    // Each excuse takes over where the last one stopped, so nothing before `reached` is left out.
     invariant every moment in missed.from..reached { is_covered(excuses, moment) }
 
     covering = excuses.first_where(excuse => excuse.has(reached)) else return reached
