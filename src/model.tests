@@ -1,9 +1,9 @@
-// Compares the printed codes with a slow model of the rules, on generated CSV files. The model
+// Compares the printed report with a slow model of the rules, on generated CSV files. The model
 // counts in whole hours, and calls nothing of the program's.
 import random
 import time { Date }
 import ./loading
-import ./report
+import ./report { Report }
 import ./school
 import ./wall_clock
 
@@ -103,10 +103,10 @@ fn files_for(entries: [Entry], seed: u64) -> loading.Files {
   }
 }
 
-fn printed(sessions_text: Str, files: loading.Files) -> Text {
+fn printed(sessions_text: Str, files: loading.Files) -> Report {
   date = Date.of(2027, 1, 6) else panic("that's a date")
   as_of = wall_clock.parse(stamp(as_of_hour)) else panic("that's a time")
-  report.write(school.read(sessions_text, date), loading.read(files), as_of).text
+  report.write(school.read(sessions_text, date), loading.read(files), as_of)
 }
 
 test "the printed codes match the model" (entries: List<Entry>, seed: u64) {
@@ -118,7 +118,179 @@ test "the printed codes match the model" (entries: List<Entry>, seed: u64) {
     expected.push("afternoon {model_code(own, 11, 13, 15, 18).lower_ascii()}")
   }
 
-  lines = printed(sessions, files_for(entries, seed)).lines()
+  lines = printed(sessions, files_for(entries, seed)).text.lines()
   headings = lines[1..].filter(line => not line.is_empty() and not line.starts_with("    "))
   expect headings.map(line => line.words().list().first_items(2).join(" ")) == expected
+}
+
+// The rest of the model writes out the whole report: the reasons, the records and the warnings.
+
+// These are the rows of `sessions`. An arrival from `opens` until `shuts` belongs to the session.
+table Half  | opens: Int | starts: Int | closes: Int | ends: Int | shuts: Int {
+  morning   | 0          | 6           | 8           | 11        | 11
+  afternoon | 11         | 13          | 15          | 18        | 24
+}
+
+fn clock(hour: Int) -> Text {
+  hour_of_day = "{hour.floor_mod(24).zero_pad(2)}:00"
+  if 0 <= hour < 24 { hour_of_day } else { "2027-01-0{6 + hour.floor_div(24)} {hour_of_day}" }
+}
+
+// An arrival's length means nothing, so two versions are the same if they're worded the same.
+fn wording(kind: Kind, version: Span?) -> Text {
+  span = version else return "cancel"
+  if kind is :arrival { return "at {clock(span.from)}" }
+  end = match span.from + span.length {
+    0 => "the end of 2027-01-05"
+    24 => "the end of 2027-01-06"
+    else => clock(span.from + span.length)
+  }
+
+  "from {clock(span.from)} to {end}"
+}
+
+fn takes_in(kind: Kind, version: Span?, hour: Int) -> Bool {
+  span = version else return false
+  if kind is :arrival { hour == span.from } else { span.from <= hour < span.from + span.length }
+}
+
+fn falls_in(kind: Kind, version: Span?, half: Half) -> Bool {
+  (from, to) = if kind is :arrival { (half.opens, half.shuts) } else { (half.starts, half.ends) }
+  for hour in from..to {
+    if takes_in(kind, version, hour) { return true }
+  }
+
+  false
+}
+
+fn has_record_at(entries: [Entry], kind: Kind, hour: Int) -> Bool {
+  entries.any(entry => entry.kind == kind and takes_in(kind, corrected(entry), hour))
+}
+
+fn model_reason(entries: [Entry], half: Half, code: Str) -> Text {
+  var arrival = "no arrival", gap = ""
+  for hour in reverse half.opens..half.shuts {
+    if has_record_at(entries, :arrival, hour) { arrival = "arrived at {clock(hour)}" }
+    if hour >= half.starts and not has_record_at(entries, :excuse, hour) { gap = clock(hour) }
+  }
+
+  if code == "P" { return "present: {arrival}" }
+  if code == "L" {
+    return "late: {arrival}, after the start at {clock(half.starts)}"
+  }
+
+  if arrival != "no arrival" {
+    arrival.add(", after roll call closed at {clock(half.closes)}")
+  }
+
+  if code == "E" {
+    return "excused absence: {arrival}; all the time missed is excused"
+  }
+
+  "unexcused absence: {arrival}; no excuse from {gap}"
+}
+
+data Model { entries: List<Entry>, lines: List<Text> = [], warnings: Set<Text> = Set() }
+
+// Lists an entry's changes in the order of their rows in the shuffled file.
+fn Model.add_changes(edit self, number: Int, corrections_file: Str) {
+  entry = @entries[number]
+  first_id = @entries[..number].sum(earlier => earlier.changes.size)
+  positions = List
+    .filled_by(entry.changes.size, at => at)
+    .sorted_by(at => corrections_file.find_bytes("\nC{first_id + at},") else panic("it has a row"))
+  var winner = 0
+  for hour in 0..=as_of_hour {
+    winner = entry.changes.find_last_where(change => change.effective.hour == hour) else winner
+  }
+
+  for at in positions {
+    (change, best) = (entry.changes[at], entry.changes[winner])
+    (id, best_id) = ("C{first_id + at}", "C{first_id + winner}")
+    outcome = if change.effective is :future {
+      "not in effect yet"
+    } else if at == winner {
+      "applies"
+    } else if change.effective != best.effective {
+      "overruled by {best_id}"
+    } else if wording(entry.kind, change.span) == wording(entry.kind, best.span) {
+      "same as {best_id}"
+    } else {
+      @warnings.add(
+        "corrections {id} and {best_id} to {entry.kind.name} R{number} disagree and have the same "
+          + "effective time, so the higher id, {best_id}, was used"
+      )
+      "lost a tie to {best_id}"
+    }
+
+    name = "correction {id}, effective {clock(change.effective.hour)}"
+    @lines.push("      {name}: {wording(entry.kind, change.span)} [{outcome}]")
+  }
+}
+
+fn Model.add_record(edit self, number: Int, half: Half, corrections_file: Str) {
+  entry = @entries[number]
+  kind = entry.kind
+  was_moved_in = entry.changes.any(change => falls_in(kind, change.span, half))
+  if not falls_in(kind, entry.span, half) and not was_moved_in { return }
+
+  now = corrected(entry)
+  var line = "    {kind.name} R{number} {wording(kind, entry.span)}"
+  if now is none {
+    line.add(", now canceled")
+  } else {
+    if wording(kind, now) != wording(kind, entry.span) { line.add(", now {wording(kind, now)}") }
+    if not falls_in(kind, now, half) { line.add(", outside this session") }
+  }
+
+  @lines.push(line)
+  @add_changes(number, corrections_file)
+}
+
+fn Model.add_session(edit self, pupil: Pupil, half: Half, corrections_file: Str) {
+  own = @entries.filter(entry => entry.pupil == pupil)
+  code = model_code(own, half.opens, half.starts, half.closes, half.ends)
+  heading = if half is :morning { "morning    {code}" } else { "afternoon  {code.lower_ascii()}" }
+  @lines.push("  {heading}  {model_reason(own, half, code)}")
+  for kind in Kind.all {
+    for number in 0..@entries.size {
+      if @entries[number].pupil == pupil and @entries[number].kind == kind {
+        @add_record(number, half, corrections_file)
+      }
+    }
+  }
+}
+
+fn expect_model_report(entries: [Entry], seed: u64) {
+  files = files_for(entries, seed)
+  var model = Model { entries }
+  model.lines.push("Attendance for 2027-01-06, with the corrections in effect at 2027-01-06 20:00")
+  for pupil in Pupil.all {
+    model.lines.append(["", pupil.name])
+    for half in Half.all { model.add_session(pupil, half, files.corrections) }
+  }
+
+  if not List.filled_by(24, hour => has_record_at(entries, :arrival, hour)).has(true) {
+    model.warnings.add("nobody arrived on 2027-01-06, so check the date")
+  }
+
+  actual = printed(sessions, files)
+  expect actual.text.lines().map(line => "{line}") == model.lines
+  expect actual.warnings == model.warnings
+}
+
+test "the whole report and its warnings match the model" (entries: List<Entry>, seed: u64) {
+  expect_model_report(entries, seed)
+}
+
+// Generated hours could miss the edge of a session, so this tries them all.
+test "a lone record at any hour is reported as the model says" {
+  for from in -2..=25 {
+    span = Span { from, length: 1 }
+    expect_model_report([Entry { pupil: :ann, kind: :arrival, span, changes: [] }], 0)
+    for length in 1..=14 {
+      excuse = Entry { pupil: :ann, kind: :excuse, span: Span { from, length }, changes: [] }
+      expect_model_report([excuse], 0)
+    }
+  }
 }

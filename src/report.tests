@@ -1,5 +1,6 @@
 import ./helpers { period, sessions_csv, today, when }
 import ./records { Correction }
+import ./wall_clock { Period }
 
 fn report_on(student: Student) -> Report {
   write(school.read(sessions_csv, today()), [student], when("16:00"))
@@ -81,6 +82,56 @@ test "every correction is shown with what became of it, and a tie is warned of" 
   expect report_on(student).warnings.keys() == [
     "nobody arrived on 2027-01-06, so check the date",
     "corrections C1 and C3 to arrival A1 disagree and have the same effective time, so the higher id, C3, was used",
+  ]
+}
+
+test "every excuse that reaches a session is listed, with the first moment that none covers" {
+  excuses = [
+    Record { id: "E1", original: period("11:00", "13:00:01") },
+    Record { id: "E2", original: period("08:00", "09:30") },
+    Record { id: "E3", original: period("09:30", "10:15") },
+    Record { id: "E4", original: period("12:00", "13:00") },
+  ]
+
+  expect sessions_of(Student { id: "S1", name: "Ada", excuses }).lines() == [
+    "  morning    U  unexcused absence: no arrival; no excuse from 10:15",
+    "    excuse E1 from 11:00 to 13:00:01",
+    "    excuse E2 from 08:00 to 09:30",
+    "    excuse E3 from 09:30 to 10:15",
+    "  afternoon  u  unexcused absence: no arrival; no excuse from 13:00:01",
+    "    excuse E1 from 11:00 to 13:00:01",
+  ]
+}
+
+test "every arrival of the day is listed, even after school, and the reason names the first" {
+  arrivals = [
+    Record { id: "A1", original: when("23:59:59") },
+    Record { id: "A2", original: when("15:30") },
+    Record { id: "A3", original: when("2027-01-07 00:00") },
+  ]
+
+  expect sessions_of(Student { id: "S1", name: "Ada", arrivals }).lines() == [
+    "  morning    U  unexcused absence: no arrival; no excuse from 08:45",
+    "  afternoon  u  unexcused absence: arrived at 15:30, after roll call closed at 13:15; no excuse from 13:00",
+    "    arrival A1 at 23:59:59",
+    "    arrival A2 at 15:30",
+  ]
+}
+
+test "a tie over an excuse is warned of once, though both sessions list it" {
+  excuse: Record<Period> = Record {
+    id: "E1",
+    original: period("08:00", "16:00"),
+    corrections: [
+      Correction { id: "C1", effective: when("11:00"), value: none },
+      Correction { id: "C2", effective: when("11:00"), value: period("09:00", "16:00") },
+    ],
+  }
+
+  arrival = Record { id: "A1", original: when("08:40") }
+  student = Student { id: "S1", name: "Ada", arrivals: [arrival], excuses: [excuse] }
+  expect report_on(student).warnings.keys() == [
+    "corrections C1 and C2 to excuse E1 disagree and have the same effective time, so the higher id, C2, was used",
   ]
 }
 
