@@ -56,6 +56,14 @@ pub fn decide(day: Day, session: Session, arrivals: [Time], excuses: [Period]) -
       and own_hours.starts <= gap < own_hours.ends
       and not came_by(day, session, arrivals, gap)
       and not is_covered(excuses, gap)
+      and every moment in own_hours.starts..gap { is_covered(excuses, moment) }
+  }
+
+  // The arrival that's reported is the session's first, if it has any.
+  spec cutoff = if session is :morning { day.morning.ends } else { day.span.to }
+  claim (result.arrived is not none) == came_by(day, session, arrivals, cutoff - 1)
+  claim if result.arrived is some(first) {
+    came_by(day, session, arrivals, first) and not came_by(day, session, arrivals, first - 1)
   }
 
   hours = day.hours(session)

@@ -34,6 +34,22 @@ pub fn Student.decide(self, day: Day, session: Session, as_of: Time) -> Decision
     }
   }
 
+  // The arrival that's reported is the session's first, if it has any.
+  spec cutoff = if session is :morning { day.morning.ends } else { day.span.to }
+  claim (result.arrived is not none) == came_by(self, day, session, as_of, cutoff - 1)
+  claim if result.arrived is some(first) {
+    came_by(self, day, session, as_of, first) and not came_by(self, day, session, as_of, first - 1)
+  }
+
+  // The gap that's reported is the first moment that the student missed with no excuse.
+  claim if result.mark is :unexcused {
+    result.gap is some(gap)
+      and hours.starts <= gap < hours.ends
+      and not came_by(self, day, session, as_of, gap)
+      and not is_covered(self, as_of, gap)
+      and every moment in hours.starts..gap { is_covered(self, as_of, moment) }
+  }
+
   // Nobody is excused without an excuse of their own that still stands and reaches this session.
   claim if result.mark is :excused {
     any record in @excuses {
