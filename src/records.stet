@@ -12,13 +12,22 @@ fn Correction.outranks(self, other: Correction<T>) -> Bool {
   (@effective, @id.size, @id[..]) > (other.effective, other.id.size, other.id[..])
 }
 
+// Whether the correction is in effect, and no other in effect is later, or ties with a higher id.
+spec fn wins<T>(record: Record<T>, correction: Correction<T>, as_of: Time) -> Bool {
+  correction.effective <= as_of and every other in record.corrections {
+    not correction.effective < other.effective <= as_of
+      and if other.effective == correction.effective {
+        other.id.size < correction.id.size
+          or (other.id.size == correction.id.size and other.id <= correction.id)
+      }
+  }
+}
+
 // Returns the position of the correction that applies at `as_of`.
 pub fn Record.winner(self, as_of: Time) -> Size? {
   claim (result is none) == every correction in @corrections { correction.effective > as_of }
   claim if result is some(at) {
-    at < @corrections.size and @corrections[at].effective <= as_of and every other in @corrections {
-      other.effective > as_of or not other.outranks(@corrections[at])
-    }
+    at < @corrections.size and wins(self, @corrections[at], as_of)
   }
 
   var best: Size? = none
@@ -43,6 +52,10 @@ pub fn Record.current<T: Copy + Equal>(self, as_of: Time) -> T? {
     }
   }
 
+  claim if any correction in @corrections { correction.effective <= as_of } {
+    any winner in @corrections { result == winner.value and wins(self, winner, as_of) }
+  }
+
   if @winner(as_of) is some(at) { @corrections[at].value } else { @original }
 }
 
@@ -61,8 +74,32 @@ pub proof fn typing_order_is_ignored<T: Copy + Equal>(a: Record<T>, b: Record<T>
 // What became of a correction. The Text is the winner's id.
 pub type Outcome = applies | not_yet | overruled(Text) | lost_tie(Text) | repeats(Text)
 
+// Whether the outcome of a correction that lost names the winner, and says truly why it lost.
+spec fn is_true_of<T: Equal>(outcome: Outcome, own: Correction<T>, winner: Correction<T>) -> Bool {
+  is_tied = own.effective == winner.effective
+  match outcome {
+    :applies | :not_yet => true
+    :overruled(id) => id == winner.id and own.effective < winner.effective
+    :lost_tie(id) => id == winner.id and is_tied and own.value != winner.value
+    :repeats(id) => id == winner.id and is_tied and own.value == winner.value
+  }
+}
+
 // Returns an outcome for each correction, in their order.
 pub fn Record.outcomes<T: Equal>(self, as_of: Time) -> List<Outcome> {
+  claim result.size == @corrections.size
+  claim every at, correction in @corrections {
+    (result[at] is :not_yet) == (correction.effective > as_of)
+  }
+
+  // Just one applies, which is the winner, and each other in effect is compared with it.
+  claim if @winner(as_of) is some(won) {
+    every at, correction in @corrections {
+      (result[at] is :applies) == (at == won)
+        and is_true_of(result[at], correction, @corrections[won])
+    }
+  }
+
   winner_at = @winner(as_of) else return List.filled(@corrections.size, Outcome.not_yet)
   winner = @corrections[winner_at]
   List.filled_by(@corrections.size, at => {
