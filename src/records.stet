@@ -59,6 +59,12 @@ pub fn Record.current<T: Copy + Equal>(self, as_of: Time) -> T? {
   if @winner(as_of) is some(at) { @corrections[at].value } else { @original }
 }
 
+// Whether the record passes as it was first written, or as any correction would have it.
+pub fn Record.has_version(self, passes: fn(T) -> Bool) -> Bool {
+  passes(@original)
+    or @corrections.any(correction => correction.value is some(value) and passes(value))
+}
+
 // The same corrections give the same answer in whatever order they were typed in.
 pub proof fn typing_order_is_ignored<T: Copy + Equal>(a: Record<T>, b: Record<T>, as_of: Time) {
   require a.original == b.original

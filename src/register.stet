@@ -42,6 +42,7 @@ pub fn Student.decide(self, day: Day, session: Session, as_of: Time) -> Decision
   }
 
   // The gap that's reported is the first moment that the student missed with no excuse.
+  claim (result.gap is not none) == (result.mark is :unexcused)
   claim if result.mark is :unexcused {
     result.gap is some(gap)
       and hours.starts <= gap < hours.ends
@@ -71,4 +72,67 @@ pub fn Student.decide(self, day: Day, session: Session, as_of: Time) -> Decision
   arrivals = @arrivals.filter_map(record => record.current(as_of))
   excuses = @excuses.filter_map(record => record.current(as_of))
   marks.decide(day, session, arrivals, excuses)
+}
+
+spec fn arrival_falls_in(record: Record<Time>, day: Day, session: Session) -> Bool {
+  from = if session is :morning { day.span.from } else { day.morning.ends }
+  to = if session is :morning { day.morning.ends } else { day.span.to }
+  from <= record.original < to or any correction in record.corrections {
+    correction.value is some(arrival) and from <= arrival < to
+  }
+}
+
+spec fn excuse_falls_in(record: Record<Period>, day: Day, session: Session) -> Bool {
+  hours = if session is :morning { day.morning } else { day.afternoon }
+  (record.original.from < hours.ends and hours.starts < record.original.to)
+    or any correction in record.corrections {
+      correction.value is some(excuse) and excuse.from < hours.ends and hours.starts < excuse.to
+    }
+}
+
+// Returns the student with just the records to list under a session. A record is kept if any
+// version of it falls in the session, so that one which a correction took away is still shown.
+pub fn Student.in_session(self, day: Day, session: Session) -> Student {
+  claim result.arrivals == @arrivals.filter(record => arrival_falls_in(record, day, session))
+  claim result.excuses == @excuses.filter(record => excuse_falls_in(record, day, session))
+
+  window = day.arrival_window(session)
+  period = day.hours(session).period()
+  Student {
+    id: @id,
+    name: @name,
+    arrivals: @arrivals.filter(record => record.has_version(arrival => window.has(arrival))),
+    excuses: @excuses.filter(record => record.has_version(excuse => excuse.overlaps(period))),
+  }
+}
+
+// No record that matters is left off the list: a clerk who works from the listed records alone gets
+// the same mark, for the same reason.
+pub proof fn listed_records_explain_the_mark(
+  student: Student,
+  day: Day,
+  session: Session,
+  as_of: Time,
+) {
+  claim student.in_session(day, session).decide(day, session, as_of)
+    == student.decide(day, session, as_of)
+
+  listed = student.in_session(day, session)
+  hours = day.hours(session)
+  cutoff = if session is :morning { day.morning.ends } else { day.span.to }
+  prove every limit: Int {
+    if limit < cutoff {
+      came_by(listed, day, session, as_of, limit) == came_by(student, day, session, as_of, limit)
+    }
+  }
+
+  prove every moment in hours.starts..hours.ends {
+    is_covered(listed, as_of, moment) == is_covered(student, as_of, moment)
+  }
+
+  a = listed.decide(day, session, as_of)
+  b = student.decide(day, session, as_of)
+  prove a.arrived == b.arrived
+  prove a.mark == b.mark
+  prove a.gap == b.gap
 }

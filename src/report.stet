@@ -58,8 +58,7 @@ fn bracketed(note: Str) -> Text {
   if note.is_empty() { "" } else { " ({note})" }
 }
 
-// Lists the record if any version of it bears on the session, so that one which a correction took
-// away is still shown.
+// Lists the record as it was first written, what it says now, and its corrections.
 fn Report.add_record<T: Copy + Equal>(
   edit self,
   kind: Str,
@@ -67,12 +66,6 @@ fn Report.add_record<T: Copy + Equal>(
   bears_on_session: fn(T) -> Bool,
   show: fn(T) -> Text,
 ) {
-  is_relevant = bears_on_session(record.original)
-    or record.corrections.any(
-      correction => correction.value is some(value) and bears_on_session(value)
-    )
-  if not is_relevant { return }
-
   status = match record.current(@as_of) {
     none => ", now canceled"
     some(value) => {
@@ -107,8 +100,9 @@ fn Report.add_session(edit self, school: School, student: Student, session: Sess
   code = school.code(session, decision.mark)
   @add_line("  {session.name.pad_end(9)}  {code}  {reason(decision, hours, date)}")
 
+  listed = student.in_session(school.day, session)
   window = school.day.arrival_window(session)
-  for record in student.arrivals {
+  for record in listed.arrivals {
     @add_record(
       "arrival",
       record,
@@ -117,7 +111,7 @@ fn Report.add_session(edit self, school: School, student: Student, session: Sess
     )
   }
 
-  for record in student.excuses {
+  for record in listed.excuses {
     @add_record(
       "excuse",
       record,
