@@ -58,6 +58,27 @@ fn bracketed(note: Str) -> Text {
   if note.is_empty() { "" } else { " ({note})" }
 }
 
+fn tie_warning(kind: Str, record: Str, loser: Str, winner: Str) -> Text {
+  "corrections {loser} and {winner} to {kind} {record} disagree and have "
+    + "the same effective time, so the higher id, {winner}, was used"
+}
+
+// Whether there's a warning for each correction that ties with the record's winner and disagrees.
+spec fn warns_of_ties<T: Equal>(
+  warnings: Set<Text>,
+  kind: Str,
+  record: Record<T>,
+  as_of: Time,
+) -> Bool {
+  at = record.winner(as_of) else return true
+  winner = record.corrections[at]
+  every loser in record.corrections {
+    if loser.effective == winner.effective and loser.value != winner.value {
+      warnings.has(tie_warning(kind, record.id, loser.id, winner.id))
+    }
+  }
+}
+
 // Lists the record as it was first written, what it says now, and its corrections.
 fn Report.add_record<T: Copy + Equal>(
   edit self,
@@ -66,6 +87,9 @@ fn Report.add_record<T: Copy + Equal>(
   bears_on_session: fn(T) -> Bool,
   show: fn(T) -> Text,
 ) {
+  claim warns_of_ties(@warnings, kind, record, @as_of)
+  claim every warning in old @warnings { @warnings.has(warning) }
+
   status = match record.current(@as_of) {
     none => ", now canceled"
     some(value) => {
@@ -79,16 +103,23 @@ fn Report.add_record<T: Copy + Equal>(
 }
 
 fn Report.add_corrections<T: Equal>(edit self, kind: Str, record: Record<T>, show: fn(T) -> Text) {
-  for at, outcome in record.outcomes(@as_of) {
+  claim warns_of_ties(@warnings, kind, record, @as_of)
+  claim every warning in old @warnings { @warnings.has(warning) }
+
+  outcomes = record.outcomes(@as_of)
+  for at, outcome in outcomes {
+    invariant every earlier in 0..at {
+      if outcomes[earlier] is :lost_tie(winner) {
+        @warnings.has(tie_warning(kind, record.id, record.corrections[earlier].id, winner))
+      }
+    }
+
     correction = record.corrections[at]
     name = "correction {correction.id}, effective {wall_clock.show(correction.effective, @date)}"
     change = if correction.value is some(value) { show(value) } else { "cancel" }
     @add_line("      {name}: {change}{bracketed(correction.note)} [{outcome_text(outcome)}]")
     if outcome is :lost_tie(winner) {
-      @warnings.add(
-        "corrections {correction.id} and {winner} to {kind} {record.id} disagree and have "
-          + "the same effective time, so the higher id, {winner}, was used"
-      )
+      @warnings.add(tie_warning(kind, record.id, correction.id, winner))
     }
   }
 }
