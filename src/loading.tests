@@ -1,3 +1,5 @@
+import csv
+import unicode
 import ./helpers { period, when }
 
 // Adds these rows to a few valid ones. The arrival and the excuse share an id, which is allowed.
@@ -48,8 +50,17 @@ test "an id can't be used twice in a file" {
   expect problem(files(students: "S1,Al")) == `students.csv line 4: the id "S1" is used twice`
   expect problem(files(arrivals: "1,S2,2027-01-06 08:40"))
     == `arrivals.csv line 3: the id "1" is used twice`
+  expect problem(files(excuses: "1,S1,2027-01-06,2027-01-06,"))
+    == `excuses.csv line 3: the id "1" is used twice`
   expect problem(files(corrections: "C1,arrival,1,2027-01-06,cancel,,,\n".repeat(2)))
     == `corrections.csv line 3: the id "C1" is used twice`
+}
+
+test "ids that differ only in case are different" {
+  students = read(files(students: "s1,Al", arrivals: "2,s1,2027-01-06 08:50"))
+  expect students.map(student => student.arrivals.map(record => record.id)) == [[], ["1"], ["2"]]
+  expect problem(files(arrivals: "2,s1,2027-01-06 08:50"))
+    == `arrivals.csv line 3: there's no student "s1" in students.csv`
 }
 
 test "a record for an unknown student, or a correction to an unknown record, is refused" {
@@ -77,4 +88,111 @@ test "a correction fills in just the columns that it needs" {
     ("excuse,1,2027-01-06,undo,,,", `action is "undo", but should be change or cancel`),
   )
   expect problem(files(corrections: "C1,{cells}")) == "corrections.csv line 2: {message}"
+}
+
+test "a correction with a value in any column that doesn't apply is refused" {
+  (kind, action, cells, column) = each(
+    ("arrival", "cancel", ",2027-01-06,", "from"),
+    ("arrival", "cancel", ",,2027-01-06", "to"),
+    ("excuse", "cancel", "2027-01-06 09:00,,", "time"),
+    ("excuse", "cancel", ",2027-01-06,", "from"),
+    ("excuse", "cancel", ",,2027-01-06", "to"),
+    ("arrival", "change", "2027-01-06 09:00,,2027-01-06", "to"),
+  )
+  expect problem(files(corrections: "C1,{kind},1,2027-01-06,{action},{cells}"))
+    == "corrections.csv line 2: the {column} column has to be empty to {action} an {kind}"
+}
+
+test "a correction can't reach a record of the other kind, or another correction" {
+  rows = "C1,arrival,2,2027-01-06,cancel,,,\nC2,excuse,2,2027-01-06,cancel,,,\n"
+  expect problem(files(arrivals: "2,S1,2027-01-06 08:50", corrections: rows))
+    == `corrections.csv line 3: there's no excuse "2"`
+  expect problem(
+    files(corrections: "C1,arrival,1,2027-01-06,cancel,,,\nC2,arrival,C1,2027-01-06,cancel,,,")
+  ) == `corrections.csv line 3: there's no arrival "C1"`
+}
+
+test "only the first file that has bad rows is reported" {
+  expect problem(files(arrivals: "2,S1,\n3,,\n", excuses: "2,,,,", corrections: "C1,,,,,,,"))
+      .lines()
+    == [
+      "arrivals.csv line 3: the time column is empty",
+      "arrivals.csv line 4: the student column is empty",
+    ]
+}
+
+type Owner = ann | bo
+data Amendment { effective: u8, cancels: Bool, note: Text }
+data Written { owner: Owner, is_excuse: Bool, day: u8, note: Text, amendments: List<Amendment> }
+
+// Noon on one of the days around today, as a cell and as it should be read.
+fn noon(day: Int) -> (Text, Time) {
+  moment = when("2026-12-01 12:00") + day * 86_400
+  (wall_clock.show(moment), moment)
+}
+
+fn csv_row(cells: [Text]) -> Text {
+  var writer = csv.Writer.for_programs(',')
+  writer.write_row(cells)
+  writer.take_text()
+}
+
+test "every row is kept, with its note, whatever its day" (rows: List<Written>) {
+  var files = Files {
+    students: "id,name\nann,\nbo,\n",
+    arrivals: "id,student,time,note\n",
+    excuses: "id,student,from,to,note\n",
+    corrections: "id,kind,record,effective,action,time,from,to,note\n",
+  }
+
+  var expected = Owner.all.map(owner => Student { id: owner.name, name: "" })
+  for number, row in rows {
+    id = "R{number}"
+    note: Text = unicode.trim(row.note)
+    (from_cell, from) = noon(row.day)
+    (to_cell, to) = noon(Int(row.day) + 1)
+    var arrival = Record<Time> { id, original: from, note }
+    var excuse = Record<Period> { id, original: Period { from, to }, note }
+    for position, amendment in row.amendments {
+      correction_id = "C{number}-{position}"
+      (effective_cell, effective) = noon(amendment.effective)
+      (kind, change) = if row.is_excuse {
+        ("excuse", "change,,{from_cell},{to_cell}")
+      } else {
+        ("arrival", "change,{to_cell},,")
+      }
+
+      action = if amendment.cancels { "cancel,,," } else { change }
+      files.corrections.add(
+        "{correction_id},{kind},{id},{effective_cell},{action},{csv_row([amendment.note])}"
+      )
+      remark: Text = unicode.trim(amendment.note)
+      moment: Time? = if amendment.cancels { none } else { to }
+      span: Period? = if amendment.cancels { none } else { excuse.original }
+      arrival.corrections.push(Correction {
+        id: correction_id,
+        effective,
+        value: moment,
+        note: remark,
+      })
+
+      excuse.corrections.push(Correction {
+        id: correction_id,
+        effective,
+        value: span,
+        note: remark,
+      })
+    }
+
+    edit student = expected[Int(row.owner)]
+    if row.is_excuse {
+      files.excuses.add(csv_row([id, row.owner.name, from_cell, to_cell, row.note]))
+      student.excuses.push(excuse)
+    } else {
+      files.arrivals.add(csv_row([id, row.owner.name, from_cell, row.note]))
+      student.arrivals.push(arrival)
+    }
+  }
+
+  expect read(files) == expected
 }

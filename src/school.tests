@@ -34,4 +34,7 @@ test "each session is listed once, with all its codes" {
   expect problem_after("afternoon,13:00,13:15,15:30,PM,l,e,u", "")
     == "sessions.csv: the afternoon is missing"
   expect problem_after(",L,", ",,") == "sessions.csv line 2: the late column is empty"
+  expect problem_after(",AM,", ",,") == "sessions.csv line 2: the present column is empty"
+  expect problem_after(",E,", ",,") == "sessions.csv line 2: the excused column is empty"
+  expect problem_after(",U", ",") == "sessions.csv line 2: the unexcused column is empty"
 }

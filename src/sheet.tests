@@ -29,3 +29,21 @@ test "a file without its columns is refused" {
   expect problems("name\nAnn\n") == ["ages.csv: the first line lacks these columns: age"]
   expect problems("") == ["ages.csv: the first line lacks these columns: name, age"]
 }
+
+test "a row with anything in it isn't skipped as empty" {
+  (row, column) = each(("Ann,,", "age"), (",7,", "name"), (",,x", "name"))
+  expect problems("name,age,extra\n{row}\n") == ["ages.csv line 2: the {column} column is empty"]
+}
+
+test "a no-break space around a cell or a column name is ignored" {
+  expect ages("name\u{a0},age\n\u{a0}Ann,7\u{a0}\n") == [("Ann", 7)]
+}
+
+test "a file in which a row or a column could be lost is refused" {
+  (text, problem) = each(
+    ("name,age,note\rAnn,7,x\r", "line 1: a CR isn't followed by an LF"),
+    ("name,age,note\nAnn,7,\"x\nBo,8,y\n", "line 2: a quote isn't closed"),
+    ("name,age,Age\nAnn,7,8\n", "line 1: two columns have the same name"),
+  )
+  expect problems(text) == ["ages.csv {problem}"]
+}
