@@ -49,6 +49,19 @@ fn complain(message: Str) {
 }
 
 fn run(options: Options) -> u8 {
+  // No codes are printed unless the files were all read, and no bad row was found in them.
+  claim before io.write_stdout(_) {
+    school.read returned _
+      and loading.read returned _
+      and sheet.each_row never failed
+      and io.read_text never failed
+  }
+
+  // It only succeeds once the whole report has been written.
+  claim if succeeds and result == 0 {
+    any report.write returned whole { io.printed() == whole.text.bytes }
+  }
+
   as_of = match options.as_of {
     some(text) => wall_clock.parse(text) else return cli.report(
       cli.invalid("attendance", "--as-of needs a date and time, such as \"2027-01-06 16:00\"")

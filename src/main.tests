@@ -1,5 +1,5 @@
 // These tests run the real main on a simulated machine, which has the example's files in school/.
-import server/scenarios { CommandResult, run_command, write_file }
+import server/scenarios { CommandResult, read_file, remove_file, run_command, write_file }
 
 const example_files: [(Str, [u8])] = embed "../example/"
 const example_report: Str = embed "../test/example.out"
@@ -29,6 +29,60 @@ test "the date and the time default to the local clock's" with scenarios {
     expect output.starts_with(
       "Attendance for {date}, with the corrections in effect at {date} {hour}:"
     )
+  })
+}
+
+test "a correction from a minute ago is in effect, and one for the next minute isn't"
+    with scenarios {
+  with_example(() => {
+    scenarios.move_clock(30m)
+    minute_ago = time.format(Clock.now() - 1m).first_bytes(16)
+    next_minute = time.format(Clock.now() + 1m).first_bytes(16)
+    write_file(
+      "school/corrections.csv",
+      "id,kind,record,effective,action,time,from,to\n"
+        + "C1,arrival,A1,{minute_ago},cancel,,,\nC2,arrival,A2,{next_minute},cancel,,,\n",
+    )
+    output = run_command("TZ=UTC0 school --date 2027-01-06").stdout
+    expect output.contains("    arrival A1 at 08:38, now canceled\n")
+    expect output.contains("    arrival A2 at 09:40\n")
+  })
+}
+
+test "--as-of doesn't choose the day" with scenarios {
+  with_example(() => {
+    expect run_command("TZ=UTC0 school --as-of 2020-02-03T16:00").stdout.starts_with(
+      "Attendance for {time.date(Clock.now())}, with the corrections in effect at 2020-02-03 16:00\n"
+    )
+  })
+}
+
+test "one bad row in any file stops the run, even if it's for another day" with scenarios {
+  (name, row, problem) = each(
+    (
+      "sessions.csv",
+      "evening,,,,,,,",
+      `line 4: session is "evening", but should be morning or afternoon`,
+    ),
+    ("students.csv", ",Eve", "line 6: the id column is empty"),
+    ("arrivals.csv", "A8,,2020-02-03 08:30", "line 9: the student column is empty"),
+    ("excuses.csv", "E2,S1,2020-02-03,,", "line 3: the to column is empty"),
+    ("corrections.csv", "C4,,A1,2020-02-03,cancel,,,,", "line 5: the kind column is empty"),
+  )
+  with_example(() => {
+    good_rows = read_file("school/{name}") else panic("the example has this file")
+    write_file("school/{name}", "{good_rows}{row}\n")
+    stderr = "attendance: {name} {problem}\n"
+    expect run_command(example_command) == CommandResult { exit_code: 1, stderr }
+  })
+}
+
+test "each of the five files has to be there" with scenarios {
+  (name, _) = example_files[each(0..5)]
+  with_example(() => {
+    remove_file("school/{name}")
+    stderr = "attendance: \"school/{name}\": no such file or folder\n"
+    expect run_command(example_command) == CommandResult { exit_code: 2, stderr }
   })
 }
 
@@ -70,6 +124,26 @@ test "a run before the end of the day, or on a day with no arrivals, is warned o
     run = run_command("school {options}")
     expect run.exit_code == 0 and run.stdout.contains("S4 Dev Patel")
     expect run.stderr == stderr
+  })
+}
+
+test "every warning reaches standard error, and none goes into the report" with scenarios {
+  with_example(() => {
+    corrections = """
+      id,kind,record,effective,action,time,from,to
+      C1,arrival,A1,2027-01-06,cancel,,,
+      C2,arrival,A1,2027-01-06,change,2027-01-06 09:00,,
+      C3,excuse,E1,2027-01-06,change,,2027-01-06,2027-01-07
+      C4,excuse,E1,2027-01-06,cancel,,,
+      """
+    write_file("school/corrections.csv", corrections)
+    run = run_command("school --date 2027-01-06 --as-of 2027-01-06T12:00")
+    expect run.exit_code == 0 and not run.stdout.contains("warning")
+    expect run.stderr.lines() == [
+      "attendance: warning: the school day isn't over at 2027-01-06 12:00, so codes may change",
+      "attendance: warning: corrections C1 and C2 to arrival A1 disagree and have the same effective time, so the higher id, C2, was used",
+      "attendance: warning: corrections C3 and C4 to excuse E1 disagree and have the same effective time, so the higher id, C4, was used",
+    ]
   })
 }
 

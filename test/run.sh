@@ -25,6 +25,10 @@ expect_exit 0 "$PROGRAM" school --date 2027-01-06 --as-of '2027-01-06 16:00'
 diff "$here/example.out" out
 diff /dev/null err
 
+# A report that couldn't be written mustn't look like a success.
+expect_exit 3 sh -c '"$PROGRAM" school > /dev/full'
+expect_text err 'the output is incomplete'
+
 echo 'A8,S9,2027-01-06 08:30' >> school/arrivals.csv
 expect_exit 1 "$PROGRAM" school
 expect_text err 'arrivals.csv line 9'
