@@ -24,9 +24,15 @@ pub fn Row.parsed<T: Owned>(self, column: Str, expected: Str, parse: fn(Str) -> 
   parse(cell) else fail BadRow { message: "{column} is \"{cell}\", but should be {expected}" }
 }
 
+// A claim can't name a closure's calls, so it names these.
+fn offer(row: Row, handle: fn(Row) fails BadRow) { handle(row) }
+
 // Fails after the last row if any was bad, so that the clerk can mend them all at once. Columns
 // that aren't in `columns` are allowed.
 pub fn each_row(file: Str, text: Str, columns: [Str], handle: fn(Row) fails BadRow) {
+  // A row that's refused, or a line that isn't valid CSV, is never just skipped.
+  claim if succeeds { offer never failed and csv.Reader.next never failed }
+
   var problems = List<Text>()
   {
     var reader = csv.named_reader(text, ',')
@@ -39,9 +45,14 @@ pub fn each_row(file: Str, text: Str, columns: [Str], handle: fn(Row) fails BadR
     }
 
     while reader.next() {
+      invariant csv.Reader.next never failed
+      invariant offer never failed or not problems.is_empty()
+
       // A spreadsheet saves a row that was cleared as a line of commas.
       if reader.row.all(cell => cell.is_blank()) { continue }
-      handle(Row { reader }) catch e { problems.push("{file} line {reader.line}: {e.message}") }
+      offer(Row { reader }, handle) catch e {
+        problems.push("{file} line {reader.line}: {e.message}")
+      }
     }
   } catch csv.ParseError(e) {
     problems.push("{file} line {e.line}: {e.kind.message()}")
