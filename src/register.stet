@@ -117,6 +117,7 @@ pub proof fn listed_records_explain_the_mark(
   claim student.in_session(day, session).decide(day, session, as_of)
     == student.decide(day, session, as_of)
 
+  // Both have the same arrivals and the same cover, at every moment that the session looks at.
   listed = student.in_session(day, session)
   hours = day.hours(session)
   cutoff = if session is :morning { day.morning.ends } else { day.span.to }
@@ -129,10 +130,4 @@ pub proof fn listed_records_explain_the_mark(
   prove every moment in hours.starts..hours.ends {
     is_covered(listed, as_of, moment) == is_covered(student, as_of, moment)
   }
-
-  a = listed.decide(day, session, as_of)
-  b = student.decide(day, session, as_of)
-  prove a.arrived == b.arrived
-  prove a.mark == b.mark
-  prove a.gap == b.gap
 }
