@@ -30,6 +30,8 @@
 - In a tie, the longer id is the higher, and ids of one length are compared character by character.
 - `--as-of` only selects corrections. Every arrival and excuse in the files is used.
 - A record is listed under each session that it, or any correction to it, falls in.
+- A tie is only warned of if its record is listed, and it's between the winner and another.
+- `--as-of` doesn't choose the day: without `--date`, that's still today.
 - Students are printed in their file's order. Ids are case-sensitive, and unique within their file.
 - Spaces around a cell, empty rows, and the case of column names and keywords are ignored.
 - A bad row stops the run even if it's for another day. The bad rows of the first file that has any

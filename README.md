@@ -60,13 +60,32 @@ Proved, for any records once they've been read:
   student who turns up after roll call closes stays absent, and one who turns up by then doesn't.
 - An arrival after the morning has ended never changes the morning's mark.
 - An excuse that lies outside a session never changes that session's mark.
-- The correction that's used is in effect, and none in effect has a later effective time. The order
-  in which corrections are listed makes no difference, given that their ids differ.
+- The correction that's used is in effect, none in effect has a later effective time, and none that
+  ties with it has a higher id. The order in which corrections are listed makes no difference, given
+  that their ids differ.
+- The arrival in a mark's reason is the session's first, and the moment for "no excuse from" is the
+  first that the student missed with no excuse.
+- The records that are chosen for a session are just those that fall in it, as first written or
+  under any correction. Those alone give the same mark, for the same reason.
+- Each correction's outcome (applies, not in effect yet, overruled, lost a tie, or same as the
+  winner) is right, and one that lost names the winner.
+- Listing a record, whether an arrival or an excuse, adds a warning for each correction that ties
+  with the winner and disagrees. That the warning then reaches standard error is only tested.
 
-Only tested: reading the files and times, refusing bad rows and repeated ids, which id wins a tie,
-turning marks into the school's codes, and the printed report with its records and warnings. The
-tests compare the printed codes with a separate model on generated files, and run a year's files for
-5,000 students (two million arrivals, which take about 2 seconds and 700 MB).
+Proved of the command:
+
+- Once a row is refused, or a line isn't valid CSV, reading that file fails. The report is only
+  printed if no file failed. Which rows are refused is only tested.
+- Apart from `--help`, it only exits with 0 if it has printed the whole report.
+
+The proofs stop at the marks, times, records and outcomes that the report is made from. Turning those
+into text is only tested: that each student has both lines, the school's codes, the wording of times
+and reasons, and that each chosen record gets its line. So are the other two warnings, the options,
+reading the files and times, and handing each record to its student.
+
+The tests compare the whole report and its warnings with a separate model, on generated files in
+whole hours. They also check that every generated row is read back, damage the example's files, and
+run a year's files for 5,000 students (two million arrivals, which take about 2 seconds and 700 MB).
 
 Checked as it runs: four internal assumptions, such as that a record's student was already found.
 The program stops if one is ever false.
