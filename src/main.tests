@@ -98,6 +98,23 @@ test "bad rows are all reported, and no codes are printed" with scenarios {
   })
 }
 
+test "ditto marks in the note column can't hide the arrivals between them" with scenarios {
+  with_example(() => {
+    arrivals = """
+      id,student,time,note
+      A1,S1,2027-01-06 08:38,by bus
+      A2,S4,2027-01-06 08:38,"
+      A3,S2,2027-01-06 08:38,
+      A4,S3,2027-01-06 08:38,"
+
+      """
+    write_file("school/arrivals.csv", arrivals)
+    stderr = "attendance: arrivals.csv line 3: a quote runs on into what looks like another row, "
+      + "so remove it, or put its cell on one line\n"
+    expect run_command(example_command) == CommandResult { exit_code: 1, stderr }
+  })
+}
+
 test "a missing file or a wrong option exits with 2" with scenarios {
   with_example(() => {
     stderr = "attendance: \"elsewhere/sessions.csv\": no such file or folder\n"
