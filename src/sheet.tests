@@ -47,3 +47,53 @@ test "a file in which a row or a column could be lost is refused" {
   )
   expect problems(text) == ["ages.csv {problem}"]
 }
+
+// A quote that was typed at the start or the end of a cell. Line 0 has the column names.
+data Stray { line: u8, column: u8, is_at_end: Bool }
+
+// Types one row on each line, adds the quotes, and expects every row or else a refusal.
+fn expect_no_row_lost(names: [Str], row_count: Size, strays: [Stray]) {
+  var lines: List<List<Text>> = [names.map(name => "{name}")]
+  for _ in 0..row_count { lines.push(List.filled(names.size, "x")) }
+  for stray in strays {
+    edit cell = lines[Int(stray.line) % lines.size][Int(stray.column) % names.size]
+    cell = if stray.is_at_end { "{cell}\"" } else { "\"{cell}" }
+  }
+
+  var found = 0
+  text = lines.map(cells => cells.join(",")).join("\n")
+  each_row("typed.csv", text, ["id", "name"], _ => { found += 1 }) catch _ { return }
+  expect found == row_count
+}
+
+fn each_layout() -> List<Str> {
+  each("id,name", "id,name,note", "note,id,name", "id,note,name,by").split(',').list()
+}
+
+test "no two stray quotes can lose a row" {
+  names = each_layout()
+  row_count = each(1..=3)
+  var places = List<Stray>()
+  for line in 0..=row_count {
+    for column in 0..names.size {
+      for is_at_end in [false, true] {
+        places.push(Stray { line: u8(line), column: u8(column), is_at_end })
+      }
+    }
+  }
+
+  for first in places {
+    for second in places { expect_no_row_lost(names, row_count, [first, second]) }
+  }
+}
+
+test "no number of stray quotes can lose a row" (strays: List<Stray>) {
+  expect_no_row_lost(each_layout(), 4, strays)
+}
+
+test "a cell of several lines is still read, commas and all" {
+  letter = "Dear Ms Lee,\nAnn has the dentist, so she'll be late.\nThanks,\nJo"
+  expect ages("name,age,note\nAnn,7,\"{letter}\"\nBo,8,\n") == [("Ann", 7), ("Bo", 8)]
+  expect ages("note,name,age\n\"{letter}\",Ann,7\n,Bo,8\n") == [("Ann", 7), ("Bo", 8)]
+  expect ages("name,age,\"Typed\nby\"\nAnn,7,x\n") == [("Ann", 7)]
+}
