@@ -34,6 +34,8 @@
 - `--as-of` doesn't choose the day: without `--date`, that's still today.
 - Students are printed in their file's order. Ids are case-sensitive, and unique within their file.
 - Spaces around a cell, empty rows, and the case of column names and keywords are ignored.
+- A quoted cell may run over several lines, but it's refused if two of its row's lines each have
+  enough commas to be a row. That's what two stray quotes, such as ditto marks, look like.
 - A bad row stops the run even if it's for another day. The bad rows of the first file that has any
   are listed together, up to any line that isn't valid CSV.
 - A warning goes to standard error, and the exit code stays 0, if the school day isn't over yet or

@@ -137,6 +137,17 @@ fn csv_row(cells: [Text]) -> Text {
   writer.take_text()
 }
 
+// Such a note can't be told from two stray quotes.
+fn has_row_inside(note: Str, columns: Int) -> Bool {
+  note.split('\n').list()[1..].any(line => line.split(',').count() >= columns)
+}
+
+test "a note is refused once a later line of it is as wide as a row" {
+  expect problem(files(excuses: "2,S1,2027-01-06,2027-01-06,\"\n,,,\"")) == ""
+  expect problem(files(excuses: "2,S1,2027-01-06,2027-01-06,\"\n,,,,\""))
+    .starts_with("excuses.csv line 3: a quote runs on")
+}
+
 test "every row is kept, with its note, whatever its day" (rows: List<Written>) {
   var files = Files {
     students: "id,name\nann,\nbo,\n",
@@ -194,5 +205,14 @@ test "every row is kept, with its note, whatever its day" (rows: List<Written>) 
     }
   }
 
-  expect read(files) == expected
+  is_ambiguous = rows.any(row => {
+    has_row_inside(row.note, if row.is_excuse { 5 } else { 4 })
+      or row.amendments.any(amendment => has_row_inside(amendment.note, 9))
+  })
+
+  if is_ambiguous {
+    expect problem(files).contains("a quote runs on")
+  } else {
+    expect read(files) == expected
+  }
 }

@@ -24,6 +24,16 @@ pub fn Row.parsed<T: Owned>(self, column: Str, expected: Str, parse: fn(Str) -> 
   parse(cell) else fail BadRow { message: "{column} is \"{cell}\", but should be {expected}" }
 }
 
+// Two stray quotes, such as ditto marks, turn all that's between them into one cell, and that's
+// still valid CSV. What gives it away is that more than one of the lines has a row's `width`.
+fn hides_a_row(cells: [Text], width: Size) -> Bool {
+  cells.any(cell => cell.has('\n'))
+    and cells.join(",").lines().count(line => line.count(",") + 1 >= width) > 1
+}
+
+const stray_quote =
+  "a quote runs on into what looks like another row, so remove it, or put its cell on one line"
+
 // A claim can't name a closure's calls, so it names these.
 fn offer(row: Row, handle: fn(Row) fails BadRow) { handle(row) }
 
@@ -37,6 +47,12 @@ pub fn each_row(file: Str, text: Str, columns: [Str], handle: fn(Row) fails BadR
   {
     var reader = csv.named_reader(text, ',')
     reader.rename_columns(name => unicode.trim(name).lower_ascii())
+
+    // If the first line hides a row, its own width may be wrong.
+    if hides_a_row(reader.names, columns.size) {
+      fail BadFile { problems: ["{file} line {reader.line}: {stray_quote}"] }
+    }
+
     missing = columns.filter(column => not reader.names.any(name => name == column))
     if not missing.is_empty() {
       fail BadFile {
@@ -50,6 +66,11 @@ pub fn each_row(file: Str, text: Str, columns: [Str], handle: fn(Row) fails BadR
 
       // A spreadsheet saves a row that was cleared as a line of commas.
       if reader.row.all(cell => cell.is_blank()) { continue }
+      if hides_a_row(reader.row, reader.names.size) {
+        problems.push("{file} line {reader.line}: {stray_quote}")
+        continue
+      }
+
       offer(Row { reader }, handle) catch e {
         problems.push("{file} line {reader.line}: {e.message}")
       }
