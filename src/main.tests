@@ -144,6 +144,22 @@ test "a run before the end of the day, or on a day with no arrivals, is warned o
   })
 }
 
+// Sets the machine's clock to a time in UTC.
+fn set_clock(to: Str) {
+  moment = time.parse("{to}:00Z") else panic("that's a time")
+  scenarios.move_clock(moment - Clock.now())
+}
+
+test "a run in the morning is warned of, though --as-of names the end of the day" with scenarios {
+  with_example(() => {
+    set_clock("2027-01-06T10:00")
+    stderr = "attendance: warning: the school day isn't over at 2027-01-06 10:00, "
+      + "so codes may change\n"
+    expect run_command("TZ=UTC0 {example_command}")
+      == CommandResult { stdout: example_report, stderr }
+  })
+}
+
 test "every warning reaches standard error, and none goes into the report" with scenarios {
   with_example(() => {
     corrections = """
