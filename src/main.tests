@@ -160,6 +160,22 @@ test "a run in the morning is warned of, though --as-of names the end of the day
   })
 }
 
+test "no options can make an unfinished day look finished" with scenarios {
+  moments = ["2027-01-05T16:00", "2027-01-06T15:29", "2027-01-06T15:30", "2027-01-07T08:00"]
+  (clock, as_of) = (each(moments), each(moments))
+  (has_date, has_as_of) = (each(false, true), each(false, true))
+  date_option = if has_date { "--date 2027-01-06" } else { "" }
+  as_of_option = if has_as_of { "--as-of {as_of}" } else { "" }
+  day_ends = "{if has_date { "2027-01-06" } else { clock.first_bytes(10) }}T15:30"
+  with_example(() => {
+    set_clock(clock)
+    run = run_command("TZ=UTC0 school {date_option} {as_of_option}")
+    is_early = clock < day_ends or (has_as_of and as_of < day_ends)
+    expect run.exit_code == 0
+    expect run.stderr.contains("the school day isn't over") == is_early
+  })
+}
+
 test "every warning reaches standard error, and none goes into the report" with scenarios {
   with_example(() => {
     corrections = """
