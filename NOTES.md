@@ -38,5 +38,5 @@
   enough commas to be a row. That's what two stray quotes, such as ditto marks, look like.
 - A bad row stops the run even if it's for another day. The bad rows of the first file that has any
   are listed together, up to any line that isn't valid CSV.
-- A warning goes to standard error, and the exit code stays 0, if the school day isn't over yet or
-  nobody arrived on the date.
+- A warning goes to standard error, and the exit code stays 0, if nobody arrived on the date, or if
+  the school day isn't over yet, either by the clock or at `--as-of`.

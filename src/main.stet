@@ -27,12 +27,12 @@ Options is cli.Cli {
   folder as "FOLDER", date as "--date DATE", as_of as "--as-of TIME"
 }
 
-fn now() -> Time {
+fn read_clock() -> Time {
   local = zone.local(system.time_zone()).to_local(Clock.now())
   wall_clock.at(local.date, local.time)
 }
 
-fn make_report(folder: Path, date: Date, as_of: Time) -> Report {
+fn make_report(folder: Path, date: Date, as_of: Time, now: Time) -> Report {
   settings = school.read(io.read_text("{folder}/{school.file}"), date)
   students = loading.read(loading.Files {
     students: io.read_text("{folder}/{loading.students_file}"),
@@ -41,7 +41,7 @@ fn make_report(folder: Path, date: Date, as_of: Time) -> Report {
     corrections: io.read_text("{folder}/{loading.corrections_file}"),
   })
 
-  report.write(settings, students, as_of)
+  report.write(settings, students, as_of, now)
 }
 
 fn complain(message: Str) {
@@ -62,15 +62,16 @@ fn run(options: Options) -> u8 {
     any report.write returned whole { io.printed() == whole.text.bytes }
   }
 
+  now = read_clock()
   as_of = match options.as_of {
     some(text) => wall_clock.parse(text) else return cli.report(
       cli.invalid("attendance", "--as-of needs a date and time, such as \"2027-01-06 16:00\"")
     )
-    none => now()
+    none => now
   }
 
-  date = options.date else wall_clock.date_of(now())
-  finished = make_report(options.folder.path(), date, as_of) catch BadFile(bad) {
+  date = options.date else wall_clock.date_of(now)
+  finished = make_report(options.folder.path(), date, as_of, now) catch BadFile(bad) {
     for problem in bad.problems { complain(problem) }
     return 1
   }

@@ -106,7 +106,7 @@ fn files_for(entries: [Entry], seed: u64) -> loading.Files {
 fn printed(sessions_text: Str, files: loading.Files) -> Report {
   date = Date.of(2027, 1, 6) else panic("that's a date")
   as_of = wall_clock.parse(stamp(as_of_hour)) else panic("that's a time")
-  report.write(school.read(sessions_text, date), loading.read(files), as_of)
+  report.write(school.read(sessions_text, date), loading.read(files), as_of, now: as_of)
 }
 
 test "the printed codes match the model" (entries: List<Entry>, seed: u64) {

@@ -153,10 +153,15 @@ fn Report.add_session(edit self, school: School, student: Student, session: Sess
 }
 
 // A run that's too early, or for the wrong date, would otherwise look like a day of absences.
-fn Report.check_day(edit self, day: Day, students: [Student]) {
+fn Report.check_day(edit self, day: Day, students: [Student], now: Time) {
   as_of = @as_of
-  if as_of < day.afternoon.ends {
-    @warnings.add("the school day isn't over at {wall_clock.show(as_of)}, so codes may change")
+
+  // A later `as_of` can't bring in arrivals that haven't happened yet.
+  known_until = min(now, as_of)
+  if known_until < day.afternoon.ends {
+    @warnings.add(
+      "the school day isn't over at {wall_clock.show(known_until)}, so codes may change"
+    )
   }
 
   has_arrivals = students.any(student => {
@@ -168,10 +173,10 @@ fn Report.check_day(edit self, day: Day, students: [Student]) {
   }
 }
 
-pub fn write(school: School, students: [Student], as_of: Time) -> Report {
+pub fn write(school: School, students: [Student], as_of: Time, now: Time) -> Report {
   date = wall_clock.date_of(school.day.span.from)
   var report = Report { date, as_of }
-  report.check_day(school.day, students)
+  report.check_day(school.day, students, now)
   report.add_line(
     "Attendance for {date}, with the corrections in effect at {wall_clock.show(as_of)}"
   )

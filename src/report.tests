@@ -3,7 +3,7 @@ import ./records { Correction }
 import ./wall_clock { Period }
 
 fn report_on(student: Student) -> Report {
-  write(school.read(sessions_csv, today()), [student], when("16:00"))
+  write(school.read(sessions_csv, today()), [student], as_of: when("16:00"), now: when("16:00"))
 }
 
 // The lines below the student's name.

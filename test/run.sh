@@ -19,17 +19,20 @@ expect_text() {
   grep -qF -- "$2" "$1" || { echo "expected '$2' in $1, but got: $(cat "$1")"; exit 1; }
 }
 
+# This runs on the real clock, so it moves the example to a day that's surely over.
 mkdir school
-cp "$here"/../example/*.csv school
-expect_exit 0 "$PROGRAM" school --date 2027-01-06 --as-of '2027-01-06 16:00'
-diff "$here/example.out" out
+for file in "$here"/../example/*.csv; do
+  sed s/2027-/2021-/g "$file" > "school/${file##*/}"
+done
+expect_exit 0 "$PROGRAM" school --date 2021-01-06 --as-of '2021-01-06 16:00'
+sed s/2027-/2021-/g "$here/example.out" | diff - out
 diff /dev/null err
 
 # A report that couldn't be written mustn't look like a success.
 expect_exit 3 sh -c '"$PROGRAM" school > /dev/full'
 expect_text err 'the output is incomplete'
 
-echo 'A8,S9,2027-01-06 08:30' >> school/arrivals.csv
+echo 'A8,S9,2021-01-06 08:30' >> school/arrivals.csv
 expect_exit 1 "$PROGRAM" school
 expect_text err 'arrivals.csv line 9'
 diff /dev/null out
