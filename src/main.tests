@@ -115,6 +115,19 @@ test "ditto marks in the note column can't hide the arrivals between them" with 
   })
 }
 
+test "a line of spaces, or a space before a quoted cell, doesn't stop the run" with scenarios {
+  (name, row) = each(
+    ("arrivals.csv", " "),
+    ("arrivals.csv", ","),
+    ("excuses.csv", `E2, S1, 2027-01-05, 2027-01-05, "cough, cold"`),
+  )
+  with_example(() => {
+    good_rows = read_file("school/{name}") else panic("the example has this file")
+    write_file("school/{name}", "{good_rows}{row}\n")
+    expect run_command(example_command) == CommandResult { stdout: example_report }
+  })
+}
+
 test "a missing file or a wrong option exits with 2" with scenarios {
   with_example(() => {
     stderr = "attendance: \"elsewhere/sessions.csv\": no such file or folder\n"
