@@ -97,3 +97,44 @@ test "a cell of several lines is still read, commas and all" {
   expect ages("note,name,age\n\"{letter}\",Ann,7\n,Bo,8\n") == [("Ann", 7), ("Bo", 8)]
   expect ages("name,age,\"Typed\nby\"\nAnn,7,x\n") == [("Ann", 7)]
 }
+
+table Padding | spaces: Str {
+  bare        | ""
+  space       | " "
+  mixed       | " \t "
+}
+
+// How one cell is typed, and how the empty rows before one line are.
+data Spelling { before: Padding, is_quoted: Bool, after: Padding }
+data Layout { empty_rows: List<List<Spelling>>, name: Spelling, age: Spelling, is_crlf: Bool }
+
+fn Spelling.of(self, cell: Str) -> Text {
+  quote = if @is_quoted { "\"" } else { "" }
+  "{@before.spaces}{quote}{cell}{quote}{@after.spaces}"
+}
+
+fn Layout.of(self, name: Str, age: Str) -> Text {
+  ending = if @is_crlf { "\r\n" } else { "\n" }
+  var text = ""
+  for cells in @empty_rows { text.add(cells.map(cell => cell.of("")).join(",") + ending) }
+  "{text}{@name.of(name)},{@age.of(age)}{ending}"
+}
+
+test "spaces and empty rows change neither a row nor the line that it's reported on" (
+  has_byte_order_mark: Bool,
+  header: Layout,
+  rows: List<Layout>,
+  last: Layout,
+) {
+  var text = if has_byte_order_mark { "\u{feff}" } else { "" }, expected = List<(Text, Int)>()
+  text.add(header.of("name", "age"))
+  for age, row in rows {
+    text.add(row.of("Ann Lee", "{age}"))
+    expected.push(("Ann Lee", age))
+  }
+
+  expect ages(text + last.of("", "")) == expected
+
+  text.add(last.of("", "7"))
+  expect problems(text) == ["ages.csv line {text.count("\n")}: the name column is empty"]
+}
