@@ -7,10 +7,13 @@ pub data BadFile { problems: List<Text> }
 
 pub data BadRow { message: Text }
 
-pub type Row { reader: read csv.Reader }
+pub type Row { names: [Text], cells: [Text] } where names.size == cells.size
 
 // A column that the file doesn't have reads as empty.
-pub fn Row.optional(self, column: Str) -> Text { unicode.trim(@reader.get(column) else "") }
+pub fn Row.optional(self, column: Str) -> Text {
+  at = @names.find_where(name => name == column) else return ""
+  unicode.trim(@cells[at])
+}
 
 pub fn Row.required(self, column: Str) -> Text {
   cell = @optional(column)
@@ -34,6 +37,43 @@ fn hides_a_row(cells: [Text], width: Size) -> Bool {
 const stray_quote =
   "a quote runs on into what looks like another row, so remove it, or put its cell on one line"
 
+// Like `reader.next()`, but skips empty rows. A spreadsheet saves one as a line of commas.
+fn next_filled(edit reader: csv.Reader) -> Bool {
+  claim if succeeds { csv.Reader.next never failed }
+
+  while reader.next() {
+    if reader.row.any(cell => not unicode.trim(cell).is_empty()) { return true }
+  }
+
+  false
+}
+
+// Reads the column names, which have to include `columns`.
+fn read_names(file: Str, edit reader: csv.Reader, columns: [Str]) -> List<Text> {
+  names: List<Text> = if next_filled(edit reader) {
+    reader.row.map(name => unicode.trim(name).lower_ascii())
+  } else {
+    []
+  }
+
+  // If this line hides a row, its own width may be wrong.
+  if hides_a_row(reader.row, columns.size) {
+    fail BadFile { problems: ["{file} line {reader.line}: {stray_quote}"] }
+  }
+
+  named = names.filter(name => not name.is_empty())
+  if Set.of(named).size < named.size {
+    fail csv.ParseError { line: reader.line, kind: :duplicate_column }
+  }
+
+  missing = columns.filter(column => not names.any(name => name == column))
+  if not missing.is_empty() {
+    fail BadFile { problems: ["{file}: the first line lacks these columns: {missing.join(", ")}"] }
+  }
+
+  names
+}
+
 // A claim can't name a closure's calls, so it names these.
 fn offer(row: Row, handle: fn(Row) fails BadRow) { handle(row) }
 
@@ -45,33 +85,24 @@ pub fn each_row(file: Str, text: Str, columns: [Str], handle: fn(Row) fails BadR
 
   var problems = List<Text>()
   {
-    var reader = csv.named_reader(text, ',')
-    reader.rename_columns(name => unicode.trim(name).lower_ascii())
-
-    // If the first line hides a row, its own width may be wrong.
-    if hides_a_row(reader.names, columns.size) {
-      fail BadFile { problems: ["{file} line {reader.line}: {stray_quote}"] }
-    }
-
-    missing = columns.filter(column => not reader.names.any(name => name == column))
-    if not missing.is_empty() {
-      fail BadFile {
-        problems: ["{file}: the first line lacks these columns: {missing.join(", ")}"],
-      }
-    }
-
-    while reader.next() {
+    // `csv.named_reader` would refuse an empty row that has the wrong number of commas.
+    tidied = csv.repair(text, ',', csv.Leniency { trim_around_quotes: true })
+    var reader = csv.reader(tidied, ',')
+    names = read_names(file, edit reader, columns)
+    while next_filled(edit reader) {
       invariant csv.Reader.next never failed
       invariant offer never failed or not problems.is_empty()
 
-      // A spreadsheet saves a row that was cleared as a line of commas.
-      if reader.row.all(cell => cell.is_blank()) { continue }
-      if hides_a_row(reader.row, reader.names.size) {
+      if reader.row.size != names.size {
+        fail csv.ParseError { line: reader.line, kind: :wrong_cell_count }
+      }
+
+      if hides_a_row(reader.row, names.size) {
         problems.push("{file} line {reader.line}: {stray_quote}")
         continue
       }
 
-      offer(Row { reader }, handle) catch e {
+      offer(Row { names, cells: reader.row }, handle) catch e {
         problems.push("{file} line {reader.line}: {e.message}")
       }
     }

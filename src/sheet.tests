@@ -39,11 +39,18 @@ test "a no-break space around a cell or a column name is ignored" {
   expect ages("name\u{a0},age\n\u{a0}Ann,7\u{a0}\n") == [("Ann", 7)]
 }
 
+test "any number of columns may have no name" {
+  expect ages("name,,age,\nAnn,x,7,y\n") == [("Ann", 7)]
+}
+
 test "a file in which a row or a column could be lost is refused" {
   (text, problem) = each(
     ("name,age,note\rAnn,7,x\r", "line 1: a CR isn't followed by an LF"),
     ("name,age,note\nAnn,7,\"x\nBo,8,y\n", "line 2: a quote isn't closed"),
     ("name,age,Age\nAnn,7,8\n", "line 1: two columns have the same name"),
+    ("name,age\nAnn,7,8\n", "line 2: a row has a different number of cells than the header"),
+    ("name,age\n\"Ann\" Lee,7\n", "line 2: there's text after a cell's closing quote"),
+    ("name,age\nAnn \"Lee\",7\n", "line 2: an unquoted cell contains a quote"),
   )
   expect problems(text) == ["ages.csv {problem}"]
 }
@@ -60,18 +67,20 @@ fn expect_no_row_lost(names: [Str], row_count: Size, strays: [Stray]) {
     cell = if stray.is_at_end { "{cell}\"" } else { "\"{cell}" }
   }
 
-  var found = 0
-  text = lines.map(cells => cells.join(",")).join("\n")
-  each_row("typed.csv", text, ["id", "name"], _ => { found += 1 }) catch _ { return }
-  expect found == row_count
+  for separator in [",", " , "] {
+    var found = 0
+    text = lines.map(cells => cells.join(separator)).join("\n")
+    each_row("typed.csv", text, ["id", "name"], _ => { found += 1 }) catch _ { continue }
+    expect found == row_count
+  }
 }
 
-fn each_layout() -> List<Str> {
+fn each_header() -> List<Str> {
   each("id,name", "id,name,note", "note,id,name", "id,note,name,by").split(',').list()
 }
 
 test "no two stray quotes can lose a row" {
-  names = each_layout()
+  names = each_header()
   row_count = each(1..=3)
   var places = List<Stray>()
   for line in 0..=row_count {
@@ -88,7 +97,7 @@ test "no two stray quotes can lose a row" {
 }
 
 test "no number of stray quotes can lose a row" (strays: List<Stray>) {
-  expect_no_row_lost(each_layout(), 4, strays)
+  expect_no_row_lost(each_header(), 4, strays)
 }
 
 test "a cell of several lines is still read, commas and all" {
