@@ -1,5 +1,5 @@
 // An arrival or an excuse with its corrections, and the rule for which correction wins.
-import ./wall_clock { Time }
+import ./wall_clock { Period, Time }
 
 // A correction replaces the record's whole value, or cancels the record if `value` is none.
 pub data Correction<T> { id: Text, effective: Time, value: T?, note: Text = "" }
@@ -65,15 +65,25 @@ pub fn Record.has_version(self, passes: fn(T) -> Bool) -> Bool {
     or @corrections.any(correction => correction.value is some(value) and passes(value))
 }
 
-// The same corrections give the same answer in whatever order they were typed in.
-pub proof fn typing_order_is_ignored<T: Copy + Equal>(a: Record<T>, b: Record<T>, as_of: Time) {
-  require a.original == b.original
-  require every correction in a.corrections { b.corrections.has(correction) }
-  require every correction in b.corrections { a.corrections.has(correction) }
-  require every first in a.corrections {
-    every second in a.corrections { first.id != second.id or first == second }
-  }
+// Whether the records differ only in the order of their corrections, whose ids are all different.
+spec fn is_reordering<T: Equal>(a: Record<T>, b: Record<T>) -> Bool {
+  a.original == b.original
+    and (every correction in a.corrections { b.corrections.has(correction) })
+    and (every correction in b.corrections { a.corrections.has(correction) })
+    and every first in a.corrections {
+      every second in a.corrections { first.id != second.id or first == second }
+    }
+}
 
+// The same corrections give the same answer in whatever order they were typed in. A generic proof
+// would only be checked for Int, so each kind of record has its own.
+pub proof fn arrivals_ignore_typing_order(a: Record<Time>, b: Record<Time>, as_of: Time) {
+  require is_reordering(a, b)
+  claim a.current(as_of) == b.current(as_of)
+}
+
+pub proof fn excuses_ignore_typing_order(a: Record<Period>, b: Record<Period>, as_of: Time) {
+  require is_reordering(a, b)
   claim a.current(as_of) == b.current(as_of)
 }
 

@@ -40,8 +40,11 @@ const stray_quote =
 // Like `reader.next()`, but skips empty rows. A spreadsheet saves one as a line of commas.
 fn next_filled(edit reader: csv.Reader) -> Bool {
   claim if succeeds { csv.Reader.next never failed }
+  claim if succeeds and result { reader.remaining().size < old reader.remaining().size }
 
   while reader.next() {
+    invariant reader.remaining().size <= old reader.remaining().size
+
     if reader.row.any(cell => not unicode.trim(cell).is_empty()) { return true }
   }
 
