@@ -4,9 +4,17 @@
 1. **Does a morning arrival also count for the afternoon?** The spec doesn't say, and it has no
    departure records. Here it doesn't count: each session has its own roll call, and needs its own
    arrival. Otherwise a child who went home at lunch would be marked present. A school that records
-   only one arrival a day would see everyone absent in the afternoon.
+   only one arrival a day would see everyone absent in the afternoon, with no warning. If the
+   afternoon starts as the morning ends, at 13:00 say, an arrival at 12:58 belongs to the morning,
+   so that child is absent in the afternoon too. The alternative is to carry an arrival forward.
 2. **What if a correction's effective time hasn't come yet?** Here it waits, although its time is
    the latest, since the spec calls that time "the moment from which the school says it applies".
+   So one with a mistyped year is listed as "not in effect yet", but isn't warned of. The
+   alternative is to warn of it, or to let it win at once.
+3. **How early can an arrival be?** The spec sets no limit, so here any time from midnight counts
+   for the morning. A clerk who types `1:05` for 1:05 pm therefore turns a morning's absence into
+   "present: arrived at 01:05", with no warning. The alternative is for the school to give an
+   opening time, before which an arrival is refused.
 
 ## Rules that must always hold
 1. Every student gets one code for the morning and one for the afternoon, each printed with the
@@ -34,6 +42,7 @@
 - `--as-of` doesn't choose the day: without `--date`, that's still today.
 - Students are printed in their file's order. Ids are case-sensitive, and unique within their file.
 - Spaces around a cell, empty rows, and the case of column names and keywords are ignored.
+- A file that's a link to somewhere outside the folder can't be read.
 - A quoted cell may run over several lines, but it's refused if two of its row's lines each have
   enough commas to be a row. That's what two stray quotes, such as ditto marks, look like.
 - A bad row stops the run even if it's for another day. The bad rows of the first file that has any

@@ -34,8 +34,8 @@ their first line of column names, even if they have no rows. They may hold recor
 | corrections.csv | `id`, `kind` (`arrival` or `excuse`), `record` (its id), `effective`, `action` (`change` or `cancel`), `time`, `from`, `to` |
 
 - Times are the school's own, written `08:45` in sessions.csv and `2027-01-06 08:45` elsewhere.
-  Seconds are optional. A date alone means the start of that day in `from` and `effective`, and its
-  end in `to`.
+  Use the 24-hour clock: `1:05` is at night. Seconds are optional. A date alone means the start of
+  that day in `from` and `effective`, and its end in `to`.
 - A `change` fills in `time` for an arrival, or both `from` and `to` for an excuse. For a record
   that names the wrong student, cancel it and add a new one.
 - Arrivals, excuses and corrections may have a `note` column, which is printed. Other columns, such
@@ -75,7 +75,8 @@ Proved, for any records once they've been read:
 Proved of the command:
 
 - Once a row is refused, or a line isn't valid CSV, reading that file fails. The report is only
-  printed if no file failed. Which rows are refused is only tested.
+  printed if no file failed. Which rows are refused is only tested, and so is finding every row,
+  such as one between two stray quotes.
 - Apart from `--help`, it only exits with 0 if it has printed the whole report.
 
 The proofs stop at the marks, times, records and outcomes that the report is made from. Turning those
@@ -84,8 +85,9 @@ and reasons, and that each chosen record gets its line. So are the other two war
 reading the files and times, and handing each record to its student.
 
 The tests compare the whole report and its warnings with a separate model, on generated files in
-whole hours. They also check that every generated row is read back, damage the example's files, and
-run a year's files for 5,000 students (two million arrivals, which take about 2 seconds and 700 MB).
+whole hours. They also check that every generated row is read back, add stray quotes, spaces and
+empty rows, damage the example's files, and run a year's files for 5,000 students (two million
+arrivals, which take about 2 seconds and 700 MB).
 
 Checked as it runs: four internal assumptions, such as that a record's student was already found.
 The program stops if one is ever false.
