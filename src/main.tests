@@ -231,3 +231,18 @@ test "a damaged file gives either a whole report or no codes" (
     }
   })
 }
+
+// Adds a row to the end of one of the example's files.
+fn add_row(name: Str, row: Str) {
+  rows = read_file("school/{name}") else panic("the example has this file")
+  write_file("school/{name}", "{rows}{row}\n")
+}
+
+test "an arrival typed 1:05 for five past one can't wipe out the morning's absence" with scenarios {
+  with_example(() => {
+    add_row("arrivals.csv", "A8,S3,2027-01-06 1:05")
+    stderr = "attendance: arrival A8 of student S3 is at 01:05, before the morning opens at 05:45, "
+      + "so check it, and use the 24-hour clock\n"
+    expect run_command(example_command) == CommandResult { exit_code: 1, stderr }
+  })
+}
