@@ -27,7 +27,7 @@ their first line of column names, even if they have no rows. They may hold recor
 
 | File | Columns |
 |-|-|
-| sessions.csv | `session` (a `morning` row and an `afternoon` row), its times `starts`, `roll_closes` and `ends`, and its codes `present`, `late`, `excused` and `unexcused` |
+| sessions.csv | `session` (a `morning` row and an `afternoon` row), its times `starts`, `roll_closes` and `ends`, and its codes `present`, `late`, `excused` and `unexcused`. It may also have `opens` |
 | students.csv | `id`, `name` |
 | arrivals.csv | `id`, `student`, `time` |
 | excuses.csv | `id`, `student`, `from`, `to` |
@@ -36,6 +36,8 @@ their first line of column names, even if they have no rows. They may hold recor
 - Times are the school's own, written `08:45` in sessions.csv and `2027-01-06 08:45` elsewhere.
   Use the 24-hour clock: `1:05` is at night. Seconds are optional. A date alone means the start of
   that day in `from` and `effective`, and its end in `to`.
+- `opens` is the morning's opening time, at or before its start. Leave the afternoon's cell empty.
+  Without one, the morning opens three hours before it starts, but not before midnight.
 - A `change` fills in `time` for an arrival, or both `from` and `to` for an excuse. For a record
   that names the wrong student, cancel it and add a new one.
 - Arrivals, excuses and corrections may have a `note` column, which is printed. Other columns, such

@@ -15,6 +15,7 @@ pub fn period(from: Str, to: Str) -> Period { Period { from: when(from), to: whe
 pub fn school_day() -> Day {
   Day {
     span: wall_clock.whole_day(today()),
+    opens: when("05:45"),
     morning: Hours { starts: when("08:45"), roll_closes: when("09:15"), ends: when("12:00") },
     afternoon: Hours { starts: when("13:00"), roll_closes: when("13:15"), ends: when("15:30") },
   }

@@ -11,6 +11,9 @@ const columns: [Str] = [
   "session", "starts", "roll_closes", "ends", "present", "late", "excused", "unexcused",
 ]
 
+// Unless the school says otherwise, the morning opens this long before it starts.
+const default_seconds_open = 3 * 60 * 60
+
 data Codes { present: Text, late: Text, excused: Text, unexcused: Text }
 
 // Each session has its own codes, since many registers show "present" as / and then \.
@@ -46,6 +49,16 @@ fn read_hours(row: Row, date: Date) -> Hours {
   Hours { starts, roll_closes, ends }
 }
 
+fn read_opening(row: Row, starts: Time, date: Date) -> Time {
+  if row.optional("opens").is_empty() {
+    return max(starts - default_seconds_open, wall_clock.whole_day(date).from)
+  }
+
+  opens = read_time(row, "opens", date)
+  if opens > starts { fail BadRow { message: "the morning opens after it starts" } }
+  opens
+}
+
 fn read_codes(row: Row) -> Codes {
   Codes {
     present: row.required("present"),
@@ -58,7 +71,7 @@ fn read_codes(row: Row) -> Codes {
 fn bad_file(message: Str) -> BadFile { BadFile { problems: ["{file}: {message}"] } }
 
 pub fn read(text: Str, date: Date) -> School {
-  var sessions = Map<Session, (Hours, Codes)>()
+  var sessions = Map<Session, (Hours, Codes)>(), opening: Time? = none
   sheet.each_row(file, text, columns, row => {
     session =
       row.parsed("session", "morning or afternoon", cell => Session.from_name(cell.lower_ascii()))
@@ -66,7 +79,13 @@ pub fn read(text: Str, date: Date) -> School {
       fail BadRow { message: "the {session.name} is listed twice" }
     }
 
-    sessions[session] = (read_hours(row, date), read_codes(row))
+    hours = read_hours(row, date)
+    sessions[session] = (hours, read_codes(row))
+    if session is :morning {
+      opening = read_opening(row, hours.starts, date)
+    } else if not row.optional("opens").is_empty() {
+      fail BadRow { message: "the opens column has to be empty for the afternoon" }
+    }
   })
 
   (morning, morning_codes) = sessions.get(:morning) else fail bad_file("the morning is missing")
@@ -77,6 +96,10 @@ pub fn read(text: Str, date: Date) -> School {
   }
 
   span = wall_clock.whole_day(date)
-  if morning.starts < span.from or afternoon.ends > span.to { panic("every time is on this date") }
-  School { day: Day { span, morning, afternoon }, morning_codes, afternoon_codes }
+  opens = opening else panic("the morning's row gave its opening time")
+  if not span.from <= opens <= morning.starts or afternoon.ends > span.to {
+    panic("every time is on this date, and the morning opens by its start")
+  }
+
+  School { day: Day { span, opens, morning, afternoon }, morning_codes, afternoon_codes }
 }

@@ -1,4 +1,4 @@
-import ./helpers { school_day, sessions_csv, today }
+import ./helpers { school_day, sessions_csv, today, when }
 
 fn problem_after(old_text: Str, new_text: Str) -> Text {
   _ = read(sessions_csv.replace(old_text, new_text), today()) catch e {
@@ -37,4 +37,38 @@ test "each session is listed once, with all its codes" {
   expect problem_after(",AM,", ",,") == "sessions.csv line 2: the present column is empty"
   expect problem_after(",E,", ",,") == "sessions.csv line 2: the excused column is empty"
   expect problem_after(",U", ",") == "sessions.csv line 2: the unexcused column is empty"
+}
+
+fn with_opens(morning: Str, afternoon: Str = "") -> Text {
+  sessions_csv
+    .replace("session,", "session,opens,")
+    .replace("morning,", "morning,{morning},")
+    .replace("afternoon,", "afternoon,{afternoon},")
+}
+
+test "the morning may open at any time from midnight to its start" {
+  opens = each("00:00", "5:00", "07:30:15", "08:45")
+  expect read(with_opens(opens), today()).day == Day { ..school_day(), opens: when(opens) }
+}
+
+test "by default, the morning opens three hours before it starts, but not before midnight" {
+  text = each("{sessions_csv}", with_opens(""), with_opens(" ", " "))
+  (starts, opens) = each(
+    ("08:45", "05:45"),
+    ("03:00:01", "00:00:01"),
+    ("03:00", "00:00"),
+    ("02:59:59", "00:00"),
+    ("00:00", "00:00"),
+  )
+  expect read(text.replace("08:45", starts), today()).day.opens == when(opens)
+}
+
+test "an opening time that's too late, isn't a time or is the afternoon's is refused" {
+  (morning, afternoon, problem) = each(
+    ("08:45:01", "", "line 2: the morning opens after it starts"),
+    ("7am", "", `line 2: opens is "7am", but should be a time such as 08:45`),
+    ("07:00", "12:00", "line 3: the opens column has to be empty for the afternoon"),
+    ("", "-", "line 3: the opens column has to be empty for the afternoon"),
+  )
+  expect problem_after(sessions_csv, with_opens(morning, afternoon)) == "sessions.csv {problem}"
 }

@@ -7,9 +7,9 @@ pub data Hours { starts: Time, roll_closes: Time, ends: Time } where starts <= r
 
 pub fn Hours.period(self) -> Period { Period { from: @starts, to: @ends } }
 
-// `span` runs from midnight to midnight.
-pub data Day { span: Period, morning: Hours, afternoon: Hours }
-  where span.from <= morning.starts
+// `span` runs from midnight to midnight. Nobody can really arrive before the morning `opens`.
+pub data Day { span: Period, opens: Time, morning: Hours, afternoon: Hours }
+  where span.from <= opens <= morning.starts
     and morning.ends <= afternoon.starts
     and afternoon.ends <= span.to
 
