@@ -57,6 +57,15 @@ fn run(options: Options) -> u8 {
       and io.read_text never failed
   }
 
+  // All that's printed is the report on what was read, so `report.write` can't be bypassed.
+  claim before io.write_stdout(bytes) {
+    any report.write(settings, students, _, _) returned whole {
+      bytes == whole.text.bytes
+        and (any school.read returned read_settings { read_settings == settings })
+        and any loading.read returned read_students { read_students == students }
+    }
+  }
+
   // It only succeeds once the whole report has been written.
   claim if succeeds and result == 0 {
     any report.write returned whole { io.printed() == whole.text.bytes }

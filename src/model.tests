@@ -5,6 +5,7 @@ import time { Date }
 import ./loading
 import ./report { Report }
 import ./school
+import ./sheet { BadFile }
 import ./wall_clock
 
 // Hour 0 starts the day that's coded, so these reach into the day before and the day after.
@@ -20,11 +21,17 @@ table Effective | hour: Int {
 
 const as_of_hour = 20
 
-const sessions = """
-  session,starts,roll_closes,ends,present,late,excused,unexcused
-  morning,06:00,08:00,11:00,P,L,E,U
-  afternoon,13:00,15:00,18:00,p,l,e,u
+// The hour in the morning's opens column. At 0, no arrival is too early.
+type Opening = Int where 0 <= it <= 6
+
+fn sessions(opening: Opening?) -> Text {
+  cell = if opening is some(hour) { "{hour}:00" } else { "" }
   """
+    session,opens,starts,roll_closes,ends,present,late,excused,unexcused
+    morning,{cell},06:00,08:00,11:00,P,L,E,U
+    afternoon,,13:00,15:00,18:00,p,l,e,u
+    """
+}
 
 type Length = Int where 1 <= it <= 14
 
@@ -118,7 +125,7 @@ test "the printed codes match the model" (entries: List<Entry>, seed: u64) {
     expected.push("afternoon {model_code(own, 11, 13, 15, 18).lower_ascii()}")
   }
 
-  lines = printed(sessions, files_for(entries, seed)).text.lines()
+  lines = printed(sessions(0), files_for(entries, seed)).text.lines()
   headings = lines[1..].filter(line => not line.is_empty() and not line.starts_with("    "))
   expect headings.map(line => line.words().list().first_items(2).join(" ")) == expected
 }
@@ -261,8 +268,35 @@ fn Model.add_session(edit self, pupil: Pupil, half: Half, corrections_file: Str)
   }
 }
 
-fn expect_model_report(entries: [Entry], seed: u64) {
+// A line for each arrival that, as corrected, is on the day and before the morning opens.
+fn model_refusal(entries: [Entry], opens: Int) -> List<Text> {
+  var lines = List<Text>()
+  for pupil in Pupil.all {
+    for number, entry in entries {
+      if entry.pupil != pupil or entry.kind is :excuse { continue }
+      span = corrected(entry) else continue
+      if not 0 <= span.from < opens { continue }
+      is_corrected = entry.changes.any(change => change.effective is not :future)
+      verb = if is_corrected { "is corrected to" } else { "is at" }
+      lines.push(
+        "arrival R{number} of student {pupil.name} {verb} {clock(span.from)}, before the morning "
+          + "opens at {clock(opens)}, so check it, and use the 24-hour clock"
+      )
+    }
+  }
+
+  lines
+}
+
+// The opening time decides whether there's a report, and has no say in what the report holds.
+fn expect_model_report(entries: [Entry], seed: u64, opening: Opening?) {
   files = files_for(entries, seed)
+  problems = model_refusal(entries, opening else 3)
+  if not problems.is_empty() {
+    expect printed(sessions(opening), files) fails BadFile { problems }
+    return
+  }
+
   var model = Model { entries }
   model.lines.push("Attendance for 2027-01-06, with the corrections in effect at 2027-01-06 20:00")
   for pupil in Pupil.all {
@@ -274,23 +308,32 @@ fn expect_model_report(entries: [Entry], seed: u64) {
     model.warnings.add("nobody arrived on 2027-01-06, so check the date")
   }
 
-  actual = printed(sessions, files)
+  actual = printed(sessions(opening), files)
   expect actual.text.lines().map(line => "{line}") == model.lines
   expect actual.warnings == model.warnings
 }
 
 test "the whole report and its warnings match the model" (entries: List<Entry>, seed: u64) {
-  expect_model_report(entries, seed)
+  expect_model_report(entries, seed, opening: 0)
+}
+
+test "just the arrivals before the morning opens stop the run, as the model says" (
+  entries: List<Entry>,
+  seed: u64,
+  opening: Opening?,
+) {
+  expect_model_report(entries, seed, opening)
 }
 
 // Generated hours could miss the edge of a session, so this tries them all.
 test "a lone record at any hour is reported as the model says" {
+  opening = each<Opening?>(none, 0, 1, 6)
   for from in -2..=25 {
     span = Span { from, length: 1 }
-    expect_model_report([Entry { pupil: :ann, kind: :arrival, span, changes: [] }], 0)
+    expect_model_report([Entry { pupil: :ann, kind: :arrival, span, changes: [] }], 0, opening)
     for length in 1..=14 {
       excuse = Entry { pupil: :ann, kind: :excuse, span: Span { from, length }, changes: [] }
-      expect_model_report([excuse], 0)
+      expect_model_report([excuse], 0, opening)
     }
   }
 }

@@ -173,7 +173,17 @@ fn Report.check_day(edit self, day: Day, students: [Student], now: Time) {
   }
 }
 
+// Whether the arrival, as corrected, is on this day and before the morning opens.
+spec fn is_too_early(record: Record<Time>, day: Day, as_of: Time) -> Bool {
+  record.current(as_of) is some(arrival) and day.span.from <= arrival < day.opens
+}
+
 pub fn write(school: School, students: [Student], as_of: Time, now: Time) -> Report {
+  // There's a report just when nobody is said to have arrived before the morning opens.
+  claim succeeds == every student in students {
+    every record in student.arrivals { not is_too_early(record, school.day, as_of) }
+  }
+
   date = wall_clock.date_of(school.day.span.from)
   var report = Report { date, as_of }
   report.check_day(school.day, students, now)
