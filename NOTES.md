@@ -11,10 +11,6 @@
    the latest, since the spec calls that time "the moment from which the school says it applies".
    So one with a mistyped year is listed as "not in effect yet", but isn't warned of. The
    alternative is to warn of it, or to let it win at once.
-3. **How early can an arrival be?** The spec sets no limit, so here any time from midnight counts
-   for the morning. A clerk who types `1:05` for 1:05 pm therefore turns a morning's absence into
-   "present: arrived at 01:05", with no warning. The alternative is for the school to give an
-   opening time, before which an arrival is refused.
 
 ## Rules that must always hold
 1. Every student gets one code for the morning and one for the afternoon, each printed with the
@@ -26,6 +22,8 @@
    whenever it was typed in.
 5. An excuse counts only for the sessions that it covers.
 6. No record is silently dropped: if one can't be understood, no codes are printed.
+7. No codes are printed for a day while one of its arrivals, as corrected, is before the morning
+   opens. The opening time has no other effect: it changes no code, and no listing of a record.
 
 ## Other rules that a user would notice
 - An excuse doesn't change a late or present mark. It's still listed beside it.
@@ -47,5 +45,7 @@
   enough commas to be a row. That's what two stray quotes, such as ditto marks, look like.
 - A bad row stops the run even if it's for another day. The bad rows of the first file that has any
   are listed together, up to any line that isn't valid CSV.
+- Arrivals are only checked against the opening time once every file has been read without a bad
+  row. A run that they stop prints no warnings.
 - A warning goes to standard error, and the exit code stays 0, if nobody arrived on the date, or if
   the school day isn't over yet, either by the clock or at `--as-of`.

@@ -17,8 +17,9 @@ Part of what that prints:
 `--date` is the day to code, and defaults to today. `--as-of` is the moment at which corrections are
 judged to be in effect, and defaults to now. So at the end of a school day, just name the folder.
 
-It exits with 0 when it has printed the codes, 1 for a mistake in a file (named with its line), 2 for
-a wrong option or a file that can't be read, and 3 if the output couldn't be written.
+It exits with 0 when it has printed the codes, 1 for a mistake in a file (named with its line) or an
+arrival before the morning opens (named by its id), 2 for a wrong option or a file that can't be
+read, and 3 if the output couldn't be written.
 
 ## The files
 
@@ -54,6 +55,17 @@ their first line of column names, even if they have no rows. They may hold recor
    session's start until the student arrived, or else until its end. Otherwise it's *unexcused*. So
    with an excuse until 10:30, arriving at 10:20 is excused, and arriving at 11:00 or never is not.
 
+## Mistyped times
+
+If an arrival on the day being coded is before the morning opens, as `1:05` typed for five past one
+is, no codes are printed, and each such arrival is named. Mend its row, or add a correction that
+changes or cancels it: an arrival is judged as it stands after the corrections in effect at
+`--as-of`. One exactly at the opening time is fine, and so is an early one on another day.
+
+**A mistyped time that falls after the opening time can't be noticed.** If the morning opens at
+05:45, then `6:10` typed for ten past six in the evening counts as present in the morning. So set
+`opens` as late as is true.
+
 ## What's proved, and what's tested
 
 Proved, for any records once they've been read:
@@ -69,6 +81,8 @@ Proved, for any records once they've been read:
   first that the student missed with no excuse.
 - The records that are chosen for a session are just those that fall in it, as first written or
   under any correction. Those alone give the same mark, for the same reason.
+- A report is made just when no arrival, as corrected, is on the day and before the opening time.
+  Working out that time from sessions.csv is only tested, and so is each early arrival's message.
 - Each correction's outcome (applies, not in effect yet, overruled, lost a tie, or same as the
   winner) is right, and one that lost names the winner.
 - Listing a record, whether an arrival or an excuse, adds a warning for each correction that ties
@@ -79,6 +93,7 @@ Proved of the command:
 - Once a row is refused, or a line isn't valid CSV, reading that file fails. The report is only
   printed if no file failed. Which rows are refused is only tested, and so is finding every row,
   such as one between two stray quotes.
+- The only codes that it prints are that report's, made from the records that it read.
 - Apart from `--help`, it only exits with 0 if it has printed the whole report.
 
 The proofs stop at the marks, times, records and outcomes that the report is made from. Turning those

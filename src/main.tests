@@ -246,3 +246,102 @@ test "an arrival typed 1:05 for five past one can't wipe out the morning's absen
     expect run_command(example_command) == CommandResult { exit_code: 1, stderr }
   })
 }
+
+// Codes 2026-11-04 for Ada alone. With `opens`, sessions.csv has that column.
+fn code_ada(arrivals: [Str], corrections: Str = "", opens: Str? = none) -> CommandResult {
+  (column, morning, afternoon) = if opens is some(cell) {
+    ("opens,", "{cell},", ",")
+  } else {
+    ("", "", "")
+  }
+
+  write_file(
+    "school/sessions.csv",
+    "session,{column}starts,roll_closes,ends,present,late,excused,unexcused\n"
+      + "morning,{morning}08:45,09:15,12:00,P,L,E,U\n"
+      + "afternoon,{afternoon}13:00,13:15,15:30,P,L,E,U\n",
+  )
+
+  var rows = "id,student,time\n"
+  for at, arrival in arrivals { rows.add("A{at + 1},S1,{arrival}\n") }
+  write_file("school/arrivals.csv", rows)
+  write_file("school/students.csv", "id,name\nS1,Ada Novak\n")
+  write_file("school/excuses.csv", "id,student,from,to\n")
+  write_file(
+    "school/corrections.csv",
+    "id,kind,record,effective,action,time,from,to\n{corrections}",
+  )
+  run_command("school --date 2026-11-04 --as-of '2026-11-04 16:00'")
+}
+
+fn adas_report(lines: [Str]) -> Text {
+  "Attendance for 2026-11-04, with the corrections in effect at 2026-11-04 16:00\n\n"
+    + "S1 Ada Novak\n{lines.join("\n")}\n"
+}
+
+fn too_early(id: Str, says: Str) -> Text {
+  "attendance: arrival {id} of student S1 {says}, before the morning opens at 05:45, "
+    + "so check it, and use the 24-hour clock\n"
+}
+
+test "every arrival before the morning opens gets a line, and no codes are printed" with scenarios {
+  with_example(() => {
+    stderr = too_early("A1", "is at 01:05")
+    expect code_ada(["2026-11-04 1:05"]) == CommandResult { exit_code: 1, stderr }
+    expect code_ada(["2026-11-04 1:05", "2026-11-04 08:40", "2026-11-04 00:00"])
+      == CommandResult { exit_code: 1, stderr: stderr + too_early("A3", "is at 00:00") }
+  })
+}
+
+test "an arrival at the opening time, or early on another day, is fine" with scenarios {
+  (opens, first) = each<(Str?, Str)>((none, "05:45"), ("05:00", "05:10"))
+  with_example(() => {
+    stdout = adas_report([
+      "  morning    P  present: arrived at {first}",
+      "    arrival A1 at {first}",
+      "  afternoon  P  present: arrived at 12:55",
+      "    arrival A2 at 12:55",
+    ])
+    arrivals: List<Str> = ["2026-11-04 {first}", "2026-11-04 12:55", "2026-11-03 1:05"]
+    expect code_ada(arrivals, opens: opens) == CommandResult { stdout }
+  })
+}
+
+test "an early arrival that was corrected is listed under both sessions" with scenarios {
+  with_example(() => {
+    stdout = adas_report([
+      "  morning    U  unexcused absence: no arrival; no excuse from 08:45",
+      "    arrival A1 at 01:05, now at 13:05, outside this session",
+      "      correction C1, effective 15:45: at 13:05 [applies]",
+      "  afternoon  L  late: arrived at 13:05, after the start at 13:00",
+      "    arrival A1 at 01:05, now at 13:05",
+      "      correction C1, effective 15:45: at 13:05 [applies]",
+    ])
+    expect code_ada(["2026-11-04 1:05"], "C1,arrival,A1,2026-11-04 15:45,change,2026-11-04 13:05,,")
+      == CommandResult { stdout }
+  })
+}
+
+test "canceling an early arrival lets the run go on, once that's in effect" with scenarios {
+  with_example(() => {
+    expect code_ada(["2026-11-04 1:05"], "C1,arrival,A1,2026-11-04 16:00,cancel,,,").exit_code == 0
+    expect code_ada(["2026-11-04 1:05"], "C1,arrival,A1,2026-11-04 16:01,cancel,,,")
+      == CommandResult { exit_code: 1, stderr: too_early("A1", "is at 01:05") }
+  })
+}
+
+test "a correction that moves an arrival to before the opening time stops the run" with scenarios {
+  with_example(() => {
+    correction = "C1,arrival,A1,2026-11-04 15:45,change,2026-11-04 05:44:59,,"
+    expect code_ada(["2026-11-04 09:50", "2026-11-04 12:55"], correction, opens: "")
+      == CommandResult { exit_code: 1, stderr: too_early("A1", "is corrected to 05:44:59") }
+  })
+}
+
+test "a morning that opens after it starts stops the run" with scenarios {
+  with_example(() => {
+    stderr = "attendance: sessions.csv line 2: the morning opens after it starts\n"
+    expect code_ada(["2026-11-04 09:00", "2026-11-04 12:55"], opens: "08:46")
+      == CommandResult { exit_code: 1, stderr }
+  })
+}

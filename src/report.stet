@@ -5,6 +5,7 @@ import ./marks { Decision }
 import ./records { Outcome, Record }
 import ./register { Student }
 import ./school { School }
+import ./sheet { BadFile }
 import ./timetable { Day, Hours, Session }
 import ./wall_clock { Time }
 
@@ -173,18 +174,47 @@ fn Report.check_day(edit self, day: Day, students: [Student], now: Time) {
   }
 }
 
-// Whether the arrival, as corrected, is on this day and before the morning opens.
-spec fn is_too_early(record: Record<Time>, day: Day, as_of: Time) -> Bool {
-  record.current(as_of) is some(arrival) and day.span.from <= arrival < day.opens
+// Whether any of the arrivals, as corrected, is on this day and before the morning opens.
+spec fn has_early(arrivals: [Record<Time>], day: Day, as_of: Time) -> Bool {
+  any record in arrivals {
+    record.current(as_of) is some(arrival) and day.span.from <= arrival < day.opens
+  }
+}
+
+// Such an arrival was probably typed on the 12-hour clock, but only the clerk can know.
+fn refuse_early_arrivals(day: Day, students: [Student], as_of: Time, date: Date) {
+  claim succeeds == every student in students { not has_early(student.arrivals, day, as_of) }
+
+  var problems = List<Text>()
+  for at, student in students {
+    invariant problems.is_empty()
+      == every done in students[..at] { not has_early(done.arrivals, day, as_of) }
+
+    spec was_empty = problems.is_empty()
+    for index, record in student.arrivals {
+      invariant problems.is_empty()
+        == (was_empty and not has_early(student.arrivals[..index], day, as_of))
+
+      arrival = record.current(as_of) else continue
+      if not day.span.from <= arrival < day.opens { continue }
+      verb = if record.winner(as_of) is none { "is at" } else { "is corrected to" }
+      problems.push(
+        "arrival {record.id} of student {student.id} {verb} {wall_clock.show(arrival, date)}, "
+          + "before the morning opens at {wall_clock.show(day.opens, date)}, "
+          + "so check it, and use the 24-hour clock"
+      )
+    }
+  }
+
+  if not problems.is_empty() { fail BadFile { problems } }
 }
 
 pub fn write(school: School, students: [Student], as_of: Time, now: Time) -> Report {
   // There's a report just when nobody is said to have arrived before the morning opens.
-  claim succeeds == every student in students {
-    every record in student.arrivals { not is_too_early(record, school.day, as_of) }
-  }
+  claim succeeds == every student in students { not has_early(student.arrivals, school.day, as_of) }
 
   date = wall_clock.date_of(school.day.span.from)
+  refuse_early_arrivals(school.day, students, as_of, date)
   var report = Report { date, as_of }
   report.check_day(school.day, students, now)
   report.add_line(
