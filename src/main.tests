@@ -345,3 +345,20 @@ test "a morning that opens after it starts stops the run" with scenarios {
       == CommandResult { exit_code: 1, stderr }
   })
 }
+
+test "a correction with a mistyped year still waits, but is warned of" with scenarios {
+  with_example(() => {
+    stdout = adas_report([
+      "  morning    U  unexcused absence: arrived at 09:50, after roll call closed at 09:15; no excuse from 08:45",
+      "    arrival A1 at 09:50",
+      "      correction C1, effective 2062-11-04 14:00: at 08:40 [not in effect yet]",
+      "  afternoon  P  present: arrived at 12:55",
+      "    arrival A2 at 12:55",
+    ])
+    stderr = "attendance: warning: correction C1 to arrival A1 isn't in effect until "
+      + "2062-11-04 14:00, so check its effective time\n"
+    correction = "C1,arrival,A1,2062-11-04 14:00,change,2026-11-04 08:40,,"
+    expect code_ada(["2026-11-04 09:50", "2026-11-04 12:55"], correction)
+      == CommandResult { stdout, stderr }
+  })
+}
