@@ -362,3 +362,23 @@ test "a correction with a mistyped year still waits, but is warned of" with scen
       == CommandResult { stdout, stderr }
   })
 }
+
+test "a correction is warned of once, just if it's later than the clock and --as-of"
+    with scenarios {
+  moments = ["2027-01-07T09:59", "2027-01-07T10:00", "2027-01-07T10:01"]
+  (clock, as_of, has_as_of) = (each(moments), each(moments), each(false, true))
+  as_of_option = if has_as_of { "--as-of {as_of}" } else { "" }
+  is_ahead = clock < moments[1] and (not has_as_of or as_of < moments[1])
+  warning = "attendance: warning: correction C4 to excuse E1 isn't in effect until "
+    + "2027-01-07 10:00, so check its effective time\n"
+  with_example(() => {
+    // Both sessions list E1, and neither lists E2.
+    add_row("excuses.csv", "E2,S1,2027-01-05,2027-01-05,")
+    add_row("corrections.csv", "C4,excuse,E1,2027-01-07 10:00,cancel,,,,")
+    add_row("corrections.csv", "C5,excuse,E2,2072-01-05,cancel,,,,")
+    set_clock(clock)
+    run = run_command("TZ=UTC0 school --date 2027-01-06 {as_of_option}")
+    expect run.exit_code == 0 and run.stdout.count("correction C4") == 2
+    expect run.stderr == if is_ahead { warning } else { "" }
+  })
+}

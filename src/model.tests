@@ -110,10 +110,11 @@ fn files_for(entries: [Entry], seed: u64) -> loading.Files {
   }
 }
 
-fn printed(sessions_text: Str, files: loading.Files) -> Report {
+fn printed(sessions_text: Str, files: loading.Files, now_hour: Int = as_of_hour) -> Report {
   date = Date.of(2027, 1, 6) else panic("that's a date")
   as_of = wall_clock.parse(stamp(as_of_hour)) else panic("that's a time")
-  report.write(school.read(sessions_text, date), loading.read(files), as_of, now: as_of)
+  now = wall_clock.parse(stamp(now_hour)) else panic("that's a time")
+  report.write(school.read(sessions_text, date), loading.read(files), as_of, now)
 }
 
 test "the printed codes match the model" (entries: List<Entry>, seed: u64) {
@@ -197,7 +198,12 @@ fn model_reason(entries: [Entry], half: Half, code: Str) -> Text {
   "unexcused absence: {arrival}; no excuse from {gap}"
 }
 
-data Model { entries: List<Entry>, lines: List<Text> = [], warnings: Set<Text> = Set() }
+data Model {
+  entries: List<Entry>,
+  now_hour: Int,
+  lines: List<Text> = [],
+  warnings: Set<Text> = Set(),
+}
 
 // Lists an entry's changes in the order of their rows in the shuffled file.
 fn Model.add_changes(edit self, number: Int, corrections_file: Str) {
@@ -228,6 +234,13 @@ fn Model.add_changes(edit self, number: Int, corrections_file: Str) {
           + "effective time, so the higher id, {best_id}, was used"
       )
       "lost a tie to {best_id}"
+    }
+
+    if change.effective.hour > @now_hour and change.effective.hour > as_of_hour {
+      @warnings.add(
+        "correction {id} to {entry.kind.name} R{number} isn't in effect until "
+          + "2027-01-06 {clock(change.effective.hour)}, so check its effective time"
+      )
     }
 
     name = "correction {id}, effective {clock(change.effective.hour)}"
@@ -289,7 +302,7 @@ fn model_refusal(entries: [Entry], opens: Int) -> List<Text> {
 }
 
 // The opening time decides whether there's a report, and has no say in what the report holds.
-fn expect_model_report(entries: [Entry], seed: u64, opening: Opening?) {
+fn expect_model_report(entries: [Entry], seed: u64, opening: Opening?, now_hour: Int = as_of_hour) {
   files = files_for(entries, seed)
   problems = model_refusal(entries, opening else 3)
   if not problems.is_empty() {
@@ -297,7 +310,7 @@ fn expect_model_report(entries: [Entry], seed: u64, opening: Opening?) {
     return
   }
 
-  var model = Model { entries }
+  var model = Model { entries, now_hour }
   model.lines.push("Attendance for 2027-01-06, with the corrections in effect at 2027-01-06 20:00")
   for pupil in Pupil.all {
     model.lines.append(["", pupil.name])
@@ -308,7 +321,13 @@ fn expect_model_report(entries: [Entry], seed: u64, opening: Opening?) {
     model.warnings.add("nobody arrived on 2027-01-06, so check the date")
   }
 
-  actual = printed(sessions(opening), files)
+  if now_hour < Half.afternoon.ends {
+    model.warnings.add(
+      "the school day isn't over at 2027-01-06 {clock(now_hour)}, so codes may change"
+    )
+  }
+
+  actual = printed(sessions(opening), files, now_hour)
   expect actual.text.lines().map(line => "{line}") == model.lines
   expect actual.warnings == model.warnings
 }
@@ -323,6 +342,17 @@ test "just the arrivals before the morning opens stop the run, as the model says
   opening: Opening?,
 ) {
   expect_model_report(entries, seed, opening)
+}
+
+// These are on each side of the effective times, and of `as_of_hour`.
+type ClockHour = Int where 11 <= it <= 22
+
+test "the clock changes only the warnings, as the model says" (
+  entries: List<Entry>,
+  seed: u64,
+  now_hour: ClockHour,
+) {
+  expect_model_report(entries, seed, opening: 0, now_hour: now_hour)
 }
 
 // Generated hours could miss the edge of a session, so this tries them all.
