@@ -7,10 +7,6 @@
    only one arrival a day would see everyone absent in the afternoon, with no warning. If the
    afternoon starts as the morning ends, at 13:00 say, an arrival at 12:58 belongs to the morning,
    so that child is absent in the afternoon too. The alternative is to carry an arrival forward.
-2. **What if a correction's effective time hasn't come yet?** Here it waits, although its time is
-   the latest, since the spec calls that time "the moment from which the school says it applies".
-   So one with a mistyped year is listed as "not in effect yet", but isn't warned of. The
-   alternative is to warn of it, or to let it win at once.
 
 ## Rules that must always hold
 1. Every student gets one code for the morning and one for the afternoon, each printed with the

@@ -66,6 +66,10 @@ changes or cancels it: an arrival is judged as it stands after the corrections i
 05:45, then `6:10` typed for ten past six in the evening counts as present in the morning. So set
 `opens` as late as is true.
 
+A correction waits until its effective time. If it's listed in the report, and that time is later
+than both the clock and `--as-of`, as with 2072 typed for 2027, there's a warning on standard error.
+The exit code stays 0.
+
 ## What's proved, and what's tested
 
 Proved, for any records once they've been read:
@@ -98,7 +102,7 @@ Proved of the command:
 
 The proofs stop at the marks, times, records and outcomes that the report is made from. Turning those
 into text is only tested: that each student has both lines, the school's codes, the wording of times
-and reasons, and that each chosen record gets its line. So are the other two warnings, the options,
+and reasons, and that each chosen record gets its line. So are the other three warnings, the options,
 reading the files and times, and handing each record to its student.
 
 The tests compare the whole report and its warnings with a separate model, on generated files in

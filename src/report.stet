@@ -15,6 +15,7 @@ pub type Report {
   pub readonly warnings: Set<Text> = Set(),
   date: Date,
   as_of: Time,
+  now: Time,
 }
 
 // Names and notes come from files, so a line break in one mustn't be able to forge a code.
@@ -80,6 +81,11 @@ spec fn warns_of_ties<T: Equal>(
   }
 }
 
+fn future_warning(kind: Str, record: Str, correction: Str, effective: Time) -> Text {
+  "correction {correction} to {kind} {record} isn't in effect until {wall_clock.show(effective)}, "
+    + "so check its effective time"
+}
+
 // Lists the record as it was first written, what it says now, and its corrections.
 fn Report.add_record<T: Copy + Equal>(
   edit self,
@@ -122,6 +128,11 @@ fn Report.add_corrections<T: Equal>(edit self, kind: Str, record: Record<T>, sho
     if outcome is :lost_tie(winner) {
       @warnings.add(tie_warning(kind, record.id, correction.id, winner))
     }
+
+    // One that only waits because `as_of` looks back is no sign of a mistyped date.
+    if correction.effective > max(@now, @as_of) {
+      @warnings.add(future_warning(kind, record.id, correction.id, correction.effective))
+    }
   }
 }
 
@@ -154,11 +165,11 @@ fn Report.add_session(edit self, school: School, student: Student, session: Sess
 }
 
 // A run that's too early, or for the wrong date, would otherwise look like a day of absences.
-fn Report.check_day(edit self, day: Day, students: [Student], now: Time) {
+fn Report.check_day(edit self, day: Day, students: [Student]) {
   as_of = @as_of
 
   // A later `as_of` can't bring in arrivals that haven't happened yet.
-  known_until = min(now, as_of)
+  known_until = min(@now, as_of)
   if known_until < day.afternoon.ends {
     @warnings.add(
       "the school day isn't over at {wall_clock.show(known_until)}, so codes may change"
@@ -215,8 +226,8 @@ pub fn write(school: School, students: [Student], as_of: Time, now: Time) -> Rep
 
   date = wall_clock.date_of(school.day.span.from)
   refuse_early_arrivals(school.day, students, as_of, date)
-  var report = Report { date, as_of }
-  report.check_day(school.day, students, now)
+  var report = Report { date, as_of, now }
+  report.check_day(school.day, students)
   report.add_line(
     "Attendance for {date}, with the corrections in effect at {wall_clock.show(as_of)}"
   )

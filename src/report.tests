@@ -82,6 +82,7 @@ test "every correction is shown with what became of it, and a tie is warned of" 
   expect report_on(student).warnings.keys() == [
     "nobody arrived on 2027-01-06, so check the date",
     "corrections C1 and C3 to arrival A1 disagree and have the same effective time, so the higher id, C3, was used",
+    "correction C5 to arrival A1 isn't in effect until 2027-01-07 09:00, so check its effective time",
   ]
 }
 
