@@ -247,8 +247,14 @@ test "an arrival typed 1:05 for five past one can't wipe out the morning's absen
   })
 }
 
-// Codes 2026-11-04 for Ada alone. With `opens`, sessions.csv has that column.
-fn code_ada(arrivals: [Str], corrections: Str = "", opens: Str? = none) -> CommandResult {
+// Codes 2026-11-04 for Ada, whose arrivals are A1, A2 and so on.
+// With `opens`, sessions.csv has that column.
+fn code_ada(
+  arrivals: [Str],
+  corrections: Str = "",
+  opens: Str? = none,
+  students: Str = "S1,Ada Novak\n",
+) -> CommandResult {
   (column, morning, afternoon) = if opens is some(cell) {
     ("opens,", "{cell},", ",")
   } else {
@@ -265,7 +271,7 @@ fn code_ada(arrivals: [Str], corrections: Str = "", opens: Str? = none) -> Comma
   var rows = "id,student,time\n"
   for at, arrival in arrivals { rows.add("A{at + 1},S1,{arrival}\n") }
   write_file("school/arrivals.csv", rows)
-  write_file("school/students.csv", "id,name\nS1,Ada Novak\n")
+  write_file("school/students.csv", "id,name\n{students}")
   write_file("school/excuses.csv", "id,student,from,to\n")
   write_file(
     "school/corrections.csv",
@@ -380,5 +386,21 @@ test "a correction is warned of once, just if it's later than the clock and --as
     run = run_command("TZ=UTC0 school --date 2027-01-06 {as_of_option}")
     expect run.exit_code == 0 and run.stdout.count("correction C4") == 2
     expect run.stderr == if is_ahead { warning } else { "" }
+  })
+}
+
+fn repeated_heading(file: Str, line: Int) -> CommandResult {
+  stderr = "attendance: {file} line {line}: this row repeats the column names, so remove it\n"
+  CommandResult { exit_code: 1, stderr }
+}
+
+test "a pasted heading doesn't become a student" with scenarios {
+  with_example(() => {
+    add_row("students.csv", "id,name\nS5,Eve Ford")
+    expect run_command(example_command) == repeated_heading("students.csv", 6)
+
+    students = "S1,Ada Novak\nID,Name\nS2,Ben Okafor\n"
+    expect code_ada(["2026-11-04 08:40", "2026-11-04 12:55"], students: students)
+      == repeated_heading("students.csv", 3)
   })
 }
