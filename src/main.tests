@@ -404,3 +404,13 @@ test "a pasted heading doesn't become a student" with scenarios {
       == repeated_heading("students.csv", 3)
   })
 }
+
+test "a repeated heading is a bad row in each of the five files" with scenarios {
+  (name, _) = example_files[each(0..5)]
+  with_example(() => {
+    rows = read_file("school/{name}") else panic("the example has this file")
+    lines = rows.lines()
+    add_row(name, "{each("", "\u{feff}")}{lines[0]}")
+    expect run_command(example_command) == repeated_heading(name, lines.size + 1)
+  })
+}

@@ -1,3 +1,5 @@
+import random
+
 fn ages(text: Str) -> List<(Text, Int)> {
   var found = List<(Text, Int)>()
   each_row("ages.csv", text, ["name", "age"], row => {
@@ -146,4 +148,60 @@ test "spaces and empty rows change neither a row nor the line that it's reported
 
   text.add(last.of("", "7"))
   expect problems(text) == ["ages.csv line {text.count("\n")}: the name column is empty"]
+}
+
+// Returns the problems in a file whose rows may hold anything, as students.csv's may.
+fn problems_of_any_rows(text: Str) -> List<Text> {
+  each_row("list.csv", text, ["id", "name"], _ => {}) catch e { return e.problems }
+  []
+}
+
+fn repeated_at(line: Int) -> Text {
+  "list.csv line {line}: this row repeats the column names, so remove it"
+}
+
+// A list that's pasted below another. The seed chooses its heading's order and letter case.
+data Pasted { has_byte_order_mark: Bool, spelling: Spelling, seed: u64, row_count: u8 }
+
+test "each pasted heading is refused with its line, however it's typed" (lists: List<Pasted>) {
+  first_names = each_header()
+  var text = "{first_names.join(",")}\n", expected = List<Text>()
+  for list in lists {
+    var rng = random.new(list.seed)
+    var cells = first_names.map(name => {
+      letters = name.bytes.map(letter => if rng.below(2) == 0 { letter } else { letter - 32 })
+      letters.utf8_lossy()
+    })
+
+    rng.shuffle(edit cells)
+    for at, edit cell in cells {
+      cell = if at == 0 and list.has_byte_order_mark {
+        "\u{feff}{Spelling { ..list.spelling, is_quoted: false }.of(cell)}"
+      } else {
+        list.spelling.of(cell)
+      }
+    }
+
+    text.add("{cells.join(",")}\n")
+    expected.push(repeated_at(text.count("\n")))
+    text.add("{List.filled(cells.size, "x").join(",")}\n".repeat(list.row_count % 3))
+  }
+
+  expect problems_of_any_rows(text) == expected
+}
+
+test "a pasted heading is refused even if its other columns differ" {
+  heading = each("id,name", "id,name,", "id,name,form", "form,name,id,born")
+  expect problems_of_any_rows("id,name,class\n{heading}\nS1,Ann,3B\n") == [repeated_at(2)]
+}
+
+test "a quoted heading is refused with its line, on either side of a byte order mark" {
+  expect problems_of_any_rows("id,name\n\"\u{feff}id\",\"name\"\n") == [repeated_at(2)]
+  expect problems_of_any_rows("id,name\n\u{feff}\"id\",\"name\"\n")
+    == ["list.csv line 2: an unquoted cell contains a quote"]
+}
+
+test "a row that only resembles the heading is kept" {
+  row = each("id,Ida", "S1,Name", "id,id", "id,", "ids,names", "\"id,name\",Ann")
+  expect problems_of_any_rows("id,name\n{row}\n") == []
 }
