@@ -39,6 +39,8 @@
 - A file that's a link to somewhere outside the folder can't be read.
 - A quoted cell may run over several lines, but it's refused if two of its row's lines each have
   enough commas to be a row. That's what two stray quotes, such as ditto marks, look like.
+- In any file, a row repeats the column names if each required column's name is one of its cells,
+  in any order, whatever else it holds.
 - A bad row stops the run even if it's for another day. The bad rows of the first file that has any
   are listed together, up to any line that isn't valid CSV.
 - Arrivals are only checked against the opening time once every file has been read without a bad

@@ -41,6 +41,8 @@ their first line of column names, even if they have no rows. They may hold recor
   Without one, the morning opens three hours before it starts, but not before midnight.
 - A `change` fills in `time` for an arrival, or both `from` and `to` for an excuse. For a record
   that names the wrong student, cancel it and add a new one.
+- A row that repeats the column names, in any letter case, is a mistake. So when you paste in a
+  second list, leave out its heading.
 - Arrivals, excuses and corrections may have a `note` column, which is printed. Other columns, such
   as when a row was typed in, are ignored.
 

@@ -37,6 +37,14 @@ fn hides_a_row(cells: [Text], width: Size) -> Bool {
 const stray_quote =
   "a quote runs on into what looks like another row, so remove it, or put its cell on one line"
 
+// A list that was pasted in may have its columns in another order, or other extra ones, and it may
+// bring its file's byte order mark.
+fn is_heading(cells: [Text], columns: [Str]) -> Bool {
+  columns.all(column => cells.any(cell => {
+    unicode.trim(unicode.trim(cell).trim_prefix("\u{feff}")).equals_no_case_ascii(column)
+  }))
+}
+
 // Like `reader.next()`, but skips empty rows. A spreadsheet saves one as a line of commas.
 fn next_filled(edit reader: csv.Reader) -> Bool {
   claim if succeeds { csv.Reader.next never failed }
@@ -95,6 +103,11 @@ pub fn each_row(file: Str, text: Str, columns: [Str], handle: fn(Row) fails BadR
     while next_filled(edit reader) {
       invariant csv.Reader.next never failed
       invariant offer never failed or not problems.is_empty()
+
+      if is_heading(reader.row, columns) {
+        problems.push("{file} line {reader.line}: this row repeats the column names, so remove it")
+        continue
+      }
 
       if reader.row.size != names.size {
         fail csv.ParseError { line: reader.line, kind: :wrong_cell_count }
