@@ -1,12 +1,7 @@
 # Notes
 
 ## Open questions
-1. **Does a morning arrival also count for the afternoon?** The spec doesn't say, and it has no
-   departure records. Here it doesn't count: each session has its own roll call, and needs its own
-   arrival. Otherwise a child who went home at lunch would be marked present. A school that records
-   only one arrival a day would see everyone absent in the afternoon, with no warning. If the
-   afternoon starts as the morning ends, at 13:00 say, an arrival at 12:58 belongs to the morning,
-   so that child is absent in the afternoon too. The alternative is to carry an arrival forward.
+None.
 
 ## Rules that must always hold
 1. Every student gets one code for the morning and one for the afternoon, each printed with the

@@ -3,6 +3,11 @@
 Gives each student one attendance code for the morning and one for the afternoon, from arrivals,
 excuses and corrections, and prints the records behind each code. It changes no file.
 
+**Each session needs its own arrival.** A morning arrival doesn't carry over, so a student with no
+second one is absent in the afternoon. If your school has no lunch break, give as the morning's
+`ends` the time from which arrivals count for the afternoon. With an afternoon that starts at 13:00,
+that might be 12:45, so that a child who arrives at 12:58 is present for it.
+
     stet build
     tmp/main example --date 2027-01-06 --as-of "2027-01-06 16:00"
 
@@ -108,9 +113,9 @@ and reasons, and that each chosen record gets its line. So are the other three w
 reading the files and times, and handing each record to its student.
 
 The tests compare the whole report and its warnings with a separate model, on generated files in
-whole hours. They also check that every generated row is read back, add stray quotes, spaces and
-empty rows, damage the example's files, and run a year's files for 5,000 students (two million
-arrivals, which take about 2 seconds and 700 MB).
+whole hours. They also check that every generated row is read back, add stray quotes, spaces,
+empty rows and pasted headings, damage the example's files, and run a year's files for 5,000
+students (two million arrivals, which take about 2 seconds and 700 MB).
 
-Checked as it runs: four internal assumptions, such as that a record's student was already found.
+Checked as it runs: five internal assumptions, such as that a record's student was already found.
 The program stops if one is ever false.
