@@ -104,7 +104,8 @@ Proved of the command:
 - Once a row is refused, or a line isn't valid CSV, reading that file fails. The report is only
   printed if no file failed. Which rows are refused is only tested, and so is finding every row,
   such as one between two stray quotes.
-- The only codes that it prints are that report's, made from the records that it read.
+- The only codes that it prints are those of a report on the records that it read. So it prints
+  none while an arrival is before the opening time.
 - Apart from `--help`, it only exits with 0 if it has printed the whole report.
 
 The proofs stop at the marks, times, records and outcomes that the report is made from. Turning those

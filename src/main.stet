@@ -58,6 +58,7 @@ fn run(options: Options) -> u8 {
   }
 
   // All that's printed is the report on what was read, so `report.write` can't be bypassed.
+  claim never uses Console except [io.write_stdout, cli.report]
   claim before io.write_stdout(bytes) {
     any report.write(settings, students, _, _) returned whole {
       bytes == whole.text.bytes
