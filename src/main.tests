@@ -238,11 +238,15 @@ fn add_row(name: Str, row: Str) {
   write_file("school/{name}", "{rows}{row}\n")
 }
 
+fn too_early(arrival: Str) -> Text {
+  "attendance: {arrival}, before the morning opens at 05:45, "
+    + "so check it, and use the 24-hour clock\n"
+}
+
 test "an arrival typed 1:05 for five past one can't wipe out the morning's absence" with scenarios {
   with_example(() => {
     add_row("arrivals.csv", "A8,S3,2027-01-06 1:05")
-    stderr = "attendance: arrival A8 of student S3 is at 01:05, before the morning opens at 05:45, "
-      + "so check it, and use the 24-hour clock\n"
+    stderr = too_early("arrivals.csv: arrival A8 of student S3 is at 01:05")
     expect run_command(example_command) == CommandResult { exit_code: 1, stderr }
   })
 }
@@ -285,17 +289,13 @@ fn adas_report(lines: [Str]) -> Text {
     + "S1 Ada Novak\n{lines.join("\n")}\n"
 }
 
-fn too_early(id: Str, says: Str) -> Text {
-  "attendance: arrival {id} of student S1 {says}, before the morning opens at 05:45, "
-    + "so check it, and use the 24-hour clock\n"
-}
-
 test "every arrival before the morning opens gets a line, and no codes are printed" with scenarios {
   with_example(() => {
-    stderr = too_early("A1", "is at 01:05")
+    stderr = too_early("arrivals.csv: arrival A1 of student S1 is at 01:05")
     expect code_ada(["2026-11-04 1:05"]) == CommandResult { exit_code: 1, stderr }
+    second_line = too_early("arrivals.csv: arrival A3 of student S1 is at 00:00")
     expect code_ada(["2026-11-04 1:05", "2026-11-04 08:40", "2026-11-04 00:00"])
-      == CommandResult { exit_code: 1, stderr: stderr + too_early("A3", "is at 00:00") }
+      == CommandResult { exit_code: 1, stderr: stderr + second_line }
   })
 }
 
@@ -331,16 +331,27 @@ test "an early arrival that was corrected is listed under both sessions" with sc
 test "canceling an early arrival lets the run go on, once that's in effect" with scenarios {
   with_example(() => {
     expect code_ada(["2026-11-04 1:05"], "C1,arrival,A1,2026-11-04 16:00,cancel,,,").exit_code == 0
+    stderr = too_early("arrivals.csv: arrival A1 of student S1 is at 01:05")
     expect code_ada(["2026-11-04 1:05"], "C1,arrival,A1,2026-11-04 16:01,cancel,,,")
-      == CommandResult { exit_code: 1, stderr: too_early("A1", "is at 01:05") }
+      == CommandResult { exit_code: 1, stderr }
   })
 }
 
 test "a correction that moves an arrival to before the opening time stops the run" with scenarios {
   with_example(() => {
     correction = "C1,arrival,A1,2026-11-04 15:45,change,2026-11-04 05:44:59,,"
+    stderr = too_early("corrections.csv: arrival A1 of student S1 is corrected to 05:44:59")
     expect code_ada(["2026-11-04 09:50", "2026-11-04 12:55"], correction, opens: "")
-      == CommandResult { exit_code: 1, stderr: too_early("A1", "is corrected to 05:44:59") }
+      == CommandResult { exit_code: 1, stderr }
+  })
+}
+
+test "a slip in a correction's time is blamed on corrections.csv" with scenarios {
+  with_example(() => {
+    corrections = read_file("school/corrections.csv") else panic("the example has this file")
+    write_file("school/corrections.csv", corrections.replace("08:40", "00:40"))
+    stderr = too_early("corrections.csv: arrival A2 of student S4 is corrected to 00:40")
+    expect run_command(example_command) == CommandResult { exit_code: 1, stderr }
   })
 }
 

@@ -290,10 +290,11 @@ fn model_refusal(entries: [Entry], opens: Int) -> List<Text> {
       span = corrected(entry) else continue
       if not 0 <= span.from < opens { continue }
       is_corrected = entry.changes.any(change => change.effective is not :future)
+      file = if is_corrected { "corrections.csv" } else { "arrivals.csv" }
       verb = if is_corrected { "is corrected to" } else { "is at" }
       lines.push(
-        "arrival R{number} of student {pupil.name} {verb} {clock(span.from)}, before the morning "
-          + "opens at {clock(opens)}, so check it, and use the 24-hour clock"
+        "{file}: arrival R{number} of student {pupil.name} {verb} {clock(span.from)}, "
+          + "before the morning opens at {clock(opens)}, so check it, and use the 24-hour clock"
       )
     }
   }

@@ -1,6 +1,7 @@
 // Writes each student's codes, with the reason for each and the records behind it.
 import printf
 import time { Date }
+import ./loading
 import ./marks { Decision }
 import ./records { Outcome, Record }
 import ./register { Student }
@@ -208,9 +209,15 @@ fn refuse_early_arrivals(day: Day, students: [Student], as_of: Time, date: Date)
 
       arrival = record.current(as_of) else continue
       if not day.span.from <= arrival < day.opens { continue }
-      verb = if record.winner(as_of) is none { "is at" } else { "is corrected to" }
+      (file, verb) = if record.winner(as_of) is none {
+        (loading.arrivals_file, "is at")
+      } else {
+        (loading.corrections_file, "is corrected to")
+      }
+
       problems.push(
-        "arrival {record.id} of student {student.id} {verb} {wall_clock.show(arrival, date)}, "
+        "{file}: arrival {record.id} of student {student.id} "
+          + "{verb} {wall_clock.show(arrival, date)}, "
           + "before the morning opens at {wall_clock.show(day.opens, date)}, "
           + "so check it, and use the 24-hour clock"
       )
