@@ -1,20 +1,31 @@
 # Notes
 
 ## Open questions
-None.
+- With `carry_over` set to `yes`, should an arrival after the afternoon has ended stop the morning's
+  from carrying? For now it does, since any arrival from the morning's end until midnight is the
+  afternoon's. So a child who signs in at 08:38, never signs out, and signs in again for a club at
+  17:00 is absent for the afternoon. A departure between the two, even at 15:30, mends that.
 
 ## Rules that must always hold
 1. Every student gets one code for the morning and one for the afternoon, each printed with the
    records behind it.
 2. A student who turns up after roll call closes stays absent for that session, and one who turns
-   up by then is never marked absent.
-3. An afternoon arrival never changes the morning's code.
+   up by then is never marked absent. The one exception is rule 8. A morning arrival is only
+   turning up for the afternoon if it carries (rule 9).
+3. No arrival or departure from the morning's end onward changes the morning's code.
 4. Of the corrections to a record that are in effect, the one with the latest effective time wins,
    whenever it was typed in.
 5. An excuse counts only for the sessions that it covers.
 6. No record is silently dropped: if one can't be understood, no codes are printed.
-7. No codes are printed for a day while one of its arrivals, as corrected, is before the morning
-   opens. The opening time has no other effect: it changes no code, and no listing of a record.
+7. No codes are printed for a day while one of its arrivals or departures, as corrected, is before
+   the morning opens. The opening time has no other effect: it changes no code, and no listing of a
+   record.
+8. Nobody is present or late for a session if they left by its start and weren't back by the close
+   of roll call.
+9. A morning arrival only carries to the afternoon if `carry_over` is `yes`, and not if the student
+   arrives in the afternoon with no departure between the two. With `yes`, no codes are printed
+   without departures.csv.
+10. An absence is only excused if all the time missed is, including the time after a departure.
 
 ## Other rules that a user would notice
 - An excuse doesn't change a late or present mark. It's still listed beside it.
@@ -25,20 +36,26 @@ None.
 - A correction replaces the record's whole value, and a later one can undo a cancellation. A
   correction can't itself be corrected: add another with a later effective time.
 - In a tie, the longer id is the higher, and ids of one length are compared character by character.
-- `--as-of` only selects corrections. Every arrival and excuse in the files is used.
+- `--as-of` only selects corrections. Every arrival, departure and excuse in the files is used.
 - A record is listed under each session that it, or any correction to it, falls in.
+- With `yes`, the afternoon calls a listed arrival or departure "outside this session" whenever it
+  stands on another day, even if it was written there and the correction to move it doesn't apply.
+- A departure is warned of if no arrival, as corrected, is on the same day and at or before it. So a
+  second departure after one arrival isn't warned of, and nor is one that's canceled.
 - A tie is only warned of if its record is listed, and it's between the winner and another.
 - `--as-of` doesn't choose the day: without `--date`, that's still today.
 - Students are printed in their file's order. Ids are case-sensitive, and unique within their file.
 - Spaces around a cell, empty rows, and the case of column names and keywords are ignored.
 - A file that's a link to somewhere outside the folder can't be read.
+- A departures.csv that's a broken link counts as there, and unreadable. One with no first line of
+  column names is a mistake, whatever `carry_over` says.
 - A quoted cell may run over several lines, but it's refused if two of its row's lines each have
   enough commas to be a row. That's what two stray quotes, such as ditto marks, look like.
 - In any file, a row repeats the column names if each required column's name is one of its cells,
   in any order, whatever else it holds.
 - A bad row stops the run even if it's for another day. The bad rows of the first file that has any
   are listed together, up to any line that isn't valid CSV.
-- Arrivals are only checked against the opening time once every file has been read without a bad
-  row. A run that they stop prints no warnings.
+- Arrivals and departures are only checked against the opening time once every file has been read
+  without a bad row. A run that they stop prints no warnings.
 - A warning goes to standard error, and the exit code stays 0, if nobody arrived on the date, or if
   the school day isn't over yet, either by the clock or at `--as-of`.
