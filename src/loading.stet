@@ -6,16 +6,28 @@ import ./wall_clock { Period, Time }
 
 pub const students_file = "students.csv"
 pub const arrivals_file = "arrivals.csv"
+pub const departures_file = "departures.csv"
 pub const excuses_file = "excuses.csv"
 pub const corrections_file = "corrections.csv"
 
-// The text of each file.
-pub data Files { students: Text, arrivals: Text, excuses: Text, corrections: Text }
+// The text of each file. A school needn't have one for departures.
+pub data Files {
+  students: Text,
+  arrivals: Text,
+  departures: Text? = none,
+  excuses: Text,
+  corrections: Text,
+}
 
 // A record that's waiting for its corrections, before it's handed to its student.
 data Filed<T> { student: Text, record: Record<T> }
 
-type Kind = arrival | excuse
+table Kind  | with_article: Str {
+  arrival   | "an arrival"
+  departure | "a departure"
+  excuse    | "an excuse"
+}
+
 type Action = change | cancel
 
 const date_and_time = "a date and time such as 2027-01-06 08:45"
@@ -27,7 +39,7 @@ fn new_id(row: Row, edit taken: Set<Text>) -> Text {
   id
 }
 
-fn read_arrival(row: Row) -> Time { row.parsed("time", date_and_time, wall_clock.parse) }
+fn read_time(row: Row) -> Time { row.parsed("time", date_and_time, wall_clock.parse) }
 
 fn read_excuse(row: Row) -> Period {
   from = row.parsed("from", date_or_time, wall_clock.parse_start)
@@ -89,10 +101,10 @@ fn add_correction<T: Owned>(
   edit found = filed.get(target) else fail BadRow { message: "there's no {kind.name} \"{target}\"" }
   effective = row.parsed("effective", date_or_time, wall_clock.parse_start)
   action = row.parsed("action", "change or cancel", cell => Action.from_name(cell.lower_ascii()))
-  purpose = "{action.name} an {kind.name}"
+  purpose = "{action.name} {kind.with_article}"
   match (action, kind) {
     (:cancel, _) => refuse_values(row, ["time", "from", "to"], purpose)
-    (:change, :arrival) => refuse_values(row, ["from", "to"], purpose)
+    (:change, :arrival | :departure) => refuse_values(row, ["from", "to"], purpose)
     (:change, :excuse) => refuse_values(row, ["time"], purpose)
   }
 
@@ -103,15 +115,18 @@ fn add_correction<T: Owned>(
 fn read_corrections(
   text: Str,
   edit arrivals: Map<Text, Filed<Time>>,
+  edit departures: Map<Text, Filed<Time>>,
   edit excuses: Map<Text, Filed<Period>>,
 ) {
   var ids = Set<Text>()
   columns = ["id", "kind", "record", "effective", "action", "time", "from", "to"]
   sheet.each_row(corrections_file, text, columns, row => {
     id = new_id(row, edit ids)
-    kind = row.parsed("kind", "arrival or excuse", cell => Kind.from_name(cell.lower_ascii()))
+    kind =
+      row.parsed("kind", "arrival, departure or excuse", cell => Kind.from_name(cell.lower_ascii()))
     match kind {
-      :arrival => add_correction(row, id, kind, edit arrivals, read_arrival)
+      :arrival => add_correction(row, id, kind, edit arrivals, read_time)
+      :departure => add_correction(row, id, kind, edit departures, read_time)
       :excuse => add_correction(row, id, kind, edit excuses, read_excuse)
     }
   })
@@ -121,8 +136,13 @@ fn read_corrections(
 // those would show up again as unknown ids in the next.
 pub fn read(files: Files) -> List<Student> {
   var students = read_students(files.students)
-  var arrivals =
-    read_records(arrivals_file, files.arrivals, ["id", "student", "time"], students, read_arrival)
+  time_columns = ["id", "student", "time"]
+  var arrivals = read_records(arrivals_file, files.arrivals, time_columns, students, read_time)
+  var departures = match files.departures {
+    some(text) => read_records(departures_file, text, time_columns, students, read_time)
+    none => Map<Text, Filed<Time>>()
+  }
+
   var excuses = read_records(
     excuses_file,
     files.excuses,
@@ -130,11 +150,16 @@ pub fn read(files: Files) -> List<Student> {
     students,
     read_excuse,
   )
-  read_corrections(files.corrections, edit arrivals, edit excuses)
+  read_corrections(files.corrections, edit arrivals, edit departures, edit excuses)
 
   for _, filed in arrivals {
     edit student = students.get(filed.student) else panic("each arrival's student was checked")
     student.arrivals.push(filed.record)
+  }
+
+  for _, filed in departures {
+    edit student = students.get(filed.student) else panic("each departure's student was checked")
+    student.departures.push(filed.record)
   }
 
   for _, filed in excuses {

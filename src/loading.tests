@@ -2,16 +2,18 @@ import csv
 import unicode
 import ./helpers { period, when }
 
-// Adds these rows to a few valid ones. The arrival and the excuse share an id, which is allowed.
+// Adds these rows to a few valid ones. Records of different kinds share an id, which is allowed.
 fn files(
   students: Str = "",
   arrivals: Str = "",
+  departures: Str = "",
   excuses: Str = "",
   corrections: Str = "",
 ) -> Files {
   Files {
     students: "id,name\nS2,Ben\nS1,Ada\n{students}",
     arrivals: "id,student,time\n1,S1,2027-01-06 08:40\n{arrivals}",
+    departures: "id,student,time,note\n1,S1,2027-01-06 12:10,sick\n{departures}",
     excuses: "id,student,from,to,note\n1,S2,2027-01-05,2027-01-06,flu\n{excuses}",
     corrections: "id,kind,record,effective,action,time,from,to\n{corrections}",
   }
@@ -26,11 +28,19 @@ test "each record reaches its student, and each correction its record" {
   corrections = """
     C1,arrival,1,2027-01-06 10:00,change,2027-01-06 09:00,,
     C2,Excuse,1,2027-01-06,Cancel,,,
+    C3,Departure,1,2027-01-06 15:00,change,2027-01-06 14:10,,
     """
   arrival = Record {
     id: "1",
     original: when("08:40"),
     corrections: [Correction { id: "C1", effective: when("10:00"), value: when("09:00") }],
+  }
+
+  departure = Record {
+    id: "1",
+    original: when("12:10"),
+    note: "sick",
+    corrections: [Correction { id: "C3", effective: when("15:00"), value: when("14:10") }],
   }
 
   excuse: Record<Period> = Record {
@@ -42,7 +52,7 @@ test "each record reaches its student, and each correction its record" {
 
   expect read(files(corrections: corrections)) == [
     Student { id: "S2", name: "Ben", excuses: [excuse] },
-    Student { id: "S1", name: "Ada", arrivals: [arrival] },
+    Student { id: "S1", name: "Ada", arrivals: [arrival], departures: [departure] },
   ]
 }
 
@@ -77,6 +87,28 @@ test "an arrival needs its time of day, and an excuse has to last some time" {
     == "excuses.csv line 3: the excuse has to end after it starts"
 }
 
+test "a departure is checked as an arrival is" {
+  (row, message) = each(
+    ("1,S2,2027-01-06 12:10,", `the id "1" is used twice`),
+    ("2,S9,2027-01-06 12:10,", `there's no student "S9" in students.csv`),
+    (
+      "2,S1,2027-01-06,",
+      `time is "2027-01-06", but should be a date and time such as 2027-01-06 08:45`,
+    ),
+    ("Time,id,student,", "this row repeats the column names, so remove it"),
+  )
+  expect problem(files(departures: row)) == "departures.csv line 3: {message}"
+}
+
+test "departures may be left out, but then none can be corrected" {
+  expect read(Files { ..files(), departures: none }).all(student => student.departures.is_empty())
+  corrected = files(corrections: "C1,departure,1,2027-01-06,cancel,,,")
+  expect problem(Files { ..corrected, departures: none })
+    == `corrections.csv line 2: there's no departure "1"`
+  expect problem(Files { ..files(), departures: "" })
+    == "departures.csv: the first line lacks these columns: id, student, time"
+}
+
 test "a correction fills in just the columns that it needs" {
   (cells, message) = each(
     ("arrival,1,2027-01-06,change,,,", "the time column is empty"),
@@ -85,6 +117,10 @@ test "a correction fills in just the columns that it needs" {
     ("arrival,1,2027-01-06,cancel,x,,", "the time column has to be empty to cancel an arrival"),
     ("arrival,1,2027-01-06,change,,x,", "the from column has to be empty to change an arrival"),
     ("excuse,1,2027-01-06,change,x,,", "the time column has to be empty to change an excuse"),
+    ("departure,1,2027-01-06,change,,,", "the time column is empty"),
+    ("departure,1,2027-01-06,cancel,x,,", "the time column has to be empty to cancel a departure"),
+    ("departure,1,2027-01-06,change,,,x", "the to column has to be empty to change a departure"),
+    ("exit,1,2027-01-06,cancel,,,", `kind is "exit", but should be arrival, departure or excuse`),
     ("excuse,1,2027-01-06,undo,,,", `action is "undo", but should be change or cancel`),
   )
   expect problem(files(corrections: "C1,{cells}")) == "corrections.csv line 2: {message}"
@@ -123,7 +159,7 @@ test "only the first file that has bad rows is reported" {
 
 type Owner = ann | bo
 data Amendment { effective: u8, cancels: Bool, note: Text }
-data Written { owner: Owner, is_excuse: Bool, day: u8, note: Text, amendments: List<Amendment> }
+data Written { owner: Owner, kind: Kind, day: u8, note: Text, amendments: List<Amendment> }
 
 // Noon on one of the days around today, as a cell and as it should be read.
 fn noon(day: Int) -> (Text, Time) {
@@ -156,31 +192,32 @@ test "every row is kept, with its note, whatever its day" (rows: List<Written>) 
     corrections: "id,kind,record,effective,action,time,from,to,note\n",
   }
 
+  var departures = "id,student,time,note\n"
   var expected = Owner.all.map(owner => Student { id: owner.name, name: "" })
   for number, row in rows {
     id = "R{number}"
     note: Text = unicode.trim(row.note)
     (from_cell, from) = noon(row.day)
     (to_cell, to) = noon(Int(row.day) + 1)
-    var arrival = Record<Time> { id, original: from, note }
+    var timed = Record<Time> { id, original: from, note }
     var excuse = Record<Period> { id, original: Period { from, to }, note }
     for position, amendment in row.amendments {
       correction_id = "C{number}-{position}"
       (effective_cell, effective) = noon(amendment.effective)
-      (kind, change) = if row.is_excuse {
-        ("excuse", "change,,{from_cell},{to_cell}")
+      change = if row.kind is :excuse {
+        "change,,{from_cell},{to_cell}"
       } else {
-        ("arrival", "change,{to_cell},,")
+        "change,{to_cell},,"
       }
 
       action = if amendment.cancels { "cancel,,," } else { change }
       files.corrections.add(
-        "{correction_id},{kind},{id},{effective_cell},{action},{csv_row([amendment.note])}"
+        "{correction_id},{row.kind.name},{id},{effective_cell},{action},{csv_row([amendment.note])}"
       )
       remark: Text = unicode.trim(amendment.note)
       moment: Time? = if amendment.cancels { none } else { to }
       span: Period? = if amendment.cancels { none } else { excuse.original }
-      arrival.corrections.push(Correction {
+      timed.corrections.push(Correction {
         id: correction_id,
         effective,
         value: moment,
@@ -196,17 +233,25 @@ test "every row is kept, with its note, whatever its day" (rows: List<Written>) 
     }
 
     edit student = expected[Int(row.owner)]
-    if row.is_excuse {
-      files.excuses.add(csv_row([id, row.owner.name, from_cell, to_cell, row.note]))
-      student.excuses.push(excuse)
-    } else {
-      files.arrivals.add(csv_row([id, row.owner.name, from_cell, row.note]))
-      student.arrivals.push(arrival)
+    match row.kind {
+      :arrival => {
+        files.arrivals.add(csv_row([id, row.owner.name, from_cell, row.note]))
+        student.arrivals.push(timed)
+      }
+      :departure => {
+        departures.add(csv_row([id, row.owner.name, from_cell, row.note]))
+        student.departures.push(timed)
+      }
+      :excuse => {
+        files.excuses.add(csv_row([id, row.owner.name, from_cell, to_cell, row.note]))
+        student.excuses.push(excuse)
+      }
     }
   }
 
+  files.departures = departures
   is_ambiguous = rows.any(row => {
-    has_row_inside(row.note, if row.is_excuse { 5 } else { 4 })
+    has_row_inside(row.note, if row.kind is :excuse { 5 } else { 4 })
       or row.amendments.any(amendment => has_row_inside(amendment.note, 9))
   })
 

@@ -32,11 +32,18 @@ fn read_clock() -> Time {
   wall_clock.at(local.date, local.time)
 }
 
+// A broken link fails to read just as a missing file does, so this asks first whether it's there.
+fn read_departures(folder: Path) -> Text? {
+  path: Path = "{folder}/{loading.departures_file}"
+  if io.exists(path) { io.read_text(path) } else { none }
+}
+
 fn make_report(folder: Path, date: Date, as_of: Time, now: Time) -> Report {
   settings = school.read(io.read_text("{folder}/{school.file}"), date)
   students = loading.read(loading.Files {
     students: io.read_text("{folder}/{loading.students_file}"),
     arrivals: io.read_text("{folder}/{loading.arrivals_file}"),
+    departures: read_departures(folder),
     excuses: io.read_text("{folder}/{loading.excuses_file}"),
     corrections: io.read_text("{folder}/{loading.corrections_file}"),
   })

@@ -425,3 +425,18 @@ test "a repeated heading is a bad row in each of the five files" with scenarios 
     expect run_command(example_command) == repeated_heading(name, lines.size + 1)
   })
 }
+
+test "a bad row in departures.csv stops the run" with scenarios {
+  with_example(() => {
+    write_file("school/departures.csv", "id,student,time\nD1,,2020-02-03 12:10\n")
+    stderr = "attendance: departures.csv line 2: the student column is empty\n"
+    expect run_command(example_command) == CommandResult { exit_code: 1, stderr }
+  })
+}
+
+test "a departures.csv with no rows changes nothing" with scenarios {
+  with_example(() => {
+    write_file("school/departures.csv", "id,student,time\n")
+    expect run_command(example_command) == CommandResult { stdout: example_report }
+  })
+}

@@ -1,10 +1,10 @@
-// An arrival or an excuse with its corrections, and the rule for which correction wins.
+// An arrival, departure or excuse with its corrections, and the rule for which correction wins.
 import ./wall_clock { Period, Time }
 
 // A correction replaces the record's whole value, or cancels the record if `value` is none.
 pub data Correction<T> { id: Text, effective: Time, value: T?, note: Text = "" }
 
-// T is an arrival's Time or an excuse's Period.
+// T is the Time of an arrival or a departure, or an excuse's Period.
 pub data Record<T> { id: Text, original: T, note: Text = "", corrections: List<Correction<T>> = [] }
 
 // The highest id breaks a tie. A longer id is higher, so that C10 beats C9.

@@ -8,6 +8,7 @@ pub data Student {
   id: Text,
   name: Text,
   arrivals: List<Record<Time>> = [],
+  departures: List<Record<Time>> = [],
   excuses: List<Record<Period>> = [],
 }
 

@@ -32,6 +32,16 @@ diff /dev/null err
 expect_exit 3 sh -c '"$PROGRAM" school > /dev/full'
 expect_text err 'the output is incomplete'
 
+# A departures.csv that's there but can't be read mustn't be taken for one that's left out.
+printf '\377' > not_utf8
+for make in 'ln -s nowhere' 'ln -s ../nowhere' 'ln -s departures.csv' mkdir 'cp not_utf8'; do
+  $make school/departures.csv
+  expect_exit 2 "$PROGRAM" school
+  expect_text err departures.csv
+  diff /dev/null out
+  rm -r school/departures.csv
+done
+
 echo 'A8,S9,2021-01-06 08:30' >> school/arrivals.csv
 expect_exit 1 "$PROGRAM" school
 expect_text err 'arrivals.csv line 9'
