@@ -440,3 +440,14 @@ test "a departures.csv with no rows changes nothing" with scenarios {
     expect run_command(example_command) == CommandResult { stdout: example_report }
   })
 }
+
+test "a departure before the morning opens stops the run, until it's corrected" with scenarios {
+  with_example(() => {
+    write_file("school/departures.csv", "id,student,time\nD1,S1,2027-01-06 1:00\n")
+    stderr = too_early("departures.csv: departure D1 of student S1 is at 01:00")
+    expect run_command(example_command) == CommandResult { exit_code: 1, stderr }
+
+    add_row("corrections.csv", "C4,departure,D1,2027-01-06 15:00,change,2027-01-06 13:00,,,")
+    expect run_command(example_command).exit_code == 0
+  })
+}

@@ -21,7 +21,7 @@ table Effective | hour: Int {
 
 const as_of_hour = 20
 
-// The hour in the morning's opens column. At 0, no arrival is too early.
+// The hour in the morning's opens column. At 0, no time is too early.
 type Opening = Int where 0 <= it <= 6
 
 fn sessions(opening: Opening?) -> Text {
@@ -35,11 +35,11 @@ fn sessions(opening: Opening?) -> Text {
 
 type Length = Int where 1 <= it <= 14
 
-// An arrival uses only `from`.
+// An arrival or a departure uses only `from`.
 data Span { from: Hour, length: Length }
 data Change { effective: Effective, span: Span? }
 type Pupil = ann | bo
-type Kind = arrival | excuse
+type Kind = arrival | departure | excuse
 data Entry { pupil: Pupil, kind: Kind, span: Span, changes: List<Change> }
 
 // A later change in the list has a higher id.
@@ -77,17 +77,16 @@ fn stamp(hour: Int) -> Text { "2027-01-0{6 + hour.floor_div(24)} {hour.floor_mod
 // The cells of the time, from and to columns.
 fn cells(kind: Kind, span: Span) -> Text {
   match kind {
-    :arrival => "{stamp(span.from)},,"
+    :arrival | :departure => "{stamp(span.from)},,"
     :excuse => ",{stamp(span.from)},{stamp(span.from + span.length)}"
   }
 }
 
 fn files_for(entries: [Entry], seed: u64) -> loading.Files {
-  var arrivals = "id,student,time,from,to\n", excuses = "id,student,time,from,to\n"
+  var texts = List<Text>.filled(Kind.all.size, "id,student,time,from,to\n")
   var corrections = List<Text>()
   for number, entry in entries {
-    edit file = if entry.kind is :arrival { arrivals } else { excuses }
-    file.add("R{number},{entry.pupil.name},{cells(entry.kind, entry.span)}\n")
+    texts[Int(entry.kind)].add("R{number},{entry.pupil.name},{cells(entry.kind, entry.span)}\n")
     for change in entry.changes {
       action = if change.span is some(span) {
         "change,{cells(entry.kind, span)}"
@@ -104,8 +103,9 @@ fn files_for(entries: [Entry], seed: u64) -> loading.Files {
   rng.shuffle(edit corrections)
   loading.Files {
     students: "id,name\nann,\nbo,\n",
-    arrivals,
-    excuses,
+    arrivals: texts[Int(Kind.arrival)],
+    departures: texts[Int(Kind.departure)],
+    excuses: texts[Int(Kind.excuse)],
     corrections: "id,kind,record,effective,action,time,from,to\n{corrections.join("")}",
   }
 }
@@ -144,10 +144,10 @@ fn clock(hour: Int) -> Text {
   if 0 <= hour < 24 { hour_of_day } else { "2027-01-0{6 + hour.floor_div(24)} {hour_of_day}" }
 }
 
-// An arrival's length means nothing, so two versions are the same if they're worded the same.
+// Only an excuse's length means anything, so two versions are the same if they're worded the same.
 fn wording(kind: Kind, version: Span?) -> Text {
   span = version else return "cancel"
-  if kind is :arrival { return "at {clock(span.from)}" }
+  if kind is not :excuse { return "at {clock(span.from)}" }
   end = match span.from + span.length {
     0 => "the end of 2027-01-05"
     24 => "the end of 2027-01-06"
@@ -159,11 +159,11 @@ fn wording(kind: Kind, version: Span?) -> Text {
 
 fn takes_in(kind: Kind, version: Span?, hour: Int) -> Bool {
   span = version else return false
-  if kind is :arrival { hour == span.from } else { span.from <= hour < span.from + span.length }
+  if kind is :excuse { span.from <= hour < span.from + span.length } else { hour == span.from }
 }
 
 fn falls_in(kind: Kind, version: Span?, half: Half) -> Bool {
-  (from, to) = if kind is :arrival { (half.opens, half.shuts) } else { (half.starts, half.ends) }
+  (from, to) = if kind is :excuse { (half.starts, half.ends) } else { (half.opens, half.shuts) }
   for hour in from..to {
     if takes_in(kind, version, hour) { return true }
   }
@@ -281,21 +281,23 @@ fn Model.add_session(edit self, pupil: Pupil, half: Half, corrections_file: Str)
   }
 }
 
-// A line for each arrival that, as corrected, is on the day and before the morning opens.
+// A line for each arrival or departure that, as corrected, is on the day and before it opens.
 fn model_refusal(entries: [Entry], opens: Int) -> List<Text> {
   var lines = List<Text>()
   for pupil in Pupil.all {
-    for number, entry in entries {
-      if entry.pupil != pupil or entry.kind is :excuse { continue }
-      span = corrected(entry) else continue
-      if not 0 <= span.from < opens { continue }
-      is_corrected = entry.changes.any(change => change.effective is not :future)
-      file = if is_corrected { "corrections.csv" } else { "arrivals.csv" }
-      verb = if is_corrected { "is corrected to" } else { "is at" }
-      lines.push(
-        "{file}: arrival R{number} of student {pupil.name} {verb} {clock(span.from)}, "
-          + "before the morning opens at {clock(opens)}, so check it, and use the 24-hour clock"
-      )
+    for kind in [Kind.arrival, Kind.departure] {
+      for number, entry in entries {
+        if entry.pupil != pupil or entry.kind != kind { continue }
+        span = corrected(entry) else continue
+        if not 0 <= span.from < opens { continue }
+        is_corrected = entry.changes.any(change => change.effective is not :future)
+        file = if is_corrected { "corrections.csv" } else { "{kind.name}s.csv" }
+        verb = if is_corrected { "is corrected to" } else { "is at" }
+        lines.push(
+          "{file}: {kind.name} R{number} of student {pupil.name} {verb} {clock(span.from)}, "
+            + "before the morning opens at {clock(opens)}, so check it, and use the 24-hour clock"
+        )
+      }
     }
   }
 
@@ -337,7 +339,7 @@ test "the whole report and its warnings match the model" (entries: List<Entry>, 
   expect_model_report(entries, seed, opening: 0)
 }
 
-test "just the arrivals before the morning opens stop the run, as the model says" (
+test "just the times before the morning opens stop the run, as the model says" (
   entries: List<Entry>,
   seed: u64,
   opening: Opening?,
@@ -362,6 +364,7 @@ test "a lone record at any hour is reported as the model says" {
   for from in -2..=25 {
     span = Span { from, length: 1 }
     expect_model_report([Entry { pupil: :ann, kind: :arrival, span, changes: [] }], 0, opening)
+    expect_model_report([Entry { pupil: :ann, kind: :departure, span, changes: [] }], 0, opening)
     for length in 1..=14 {
       excuse = Entry { pupil: :ann, kind: :excuse, span: Span { from, length }, changes: [] }
       expect_model_report([excuse], 0, opening)

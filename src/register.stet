@@ -75,11 +75,11 @@ pub fn Student.decide(self, day: Day, session: Session, as_of: Time) -> Decision
   marks.decide(day, session, arrivals, excuses)
 }
 
-spec fn arrival_falls_in(record: Record<Time>, day: Day, session: Session) -> Bool {
+spec fn time_falls_in(record: Record<Time>, day: Day, session: Session) -> Bool {
   from = if session is :morning { day.span.from } else { day.morning.ends }
   to = if session is :morning { day.morning.ends } else { day.span.to }
   from <= record.original < to or any correction in record.corrections {
-    correction.value is some(arrival) and from <= arrival < to
+    correction.value is some(moment) and from <= moment < to
   }
 }
 
@@ -94,7 +94,8 @@ spec fn excuse_falls_in(record: Record<Period>, day: Day, session: Session) -> B
 // Returns the student with just the records to list under a session. A record is kept if any
 // version of it falls in the session, so that one which a correction took away is still shown.
 pub fn Student.in_session(self, day: Day, session: Session) -> Student {
-  claim result.arrivals == @arrivals.filter(record => arrival_falls_in(record, day, session))
+  claim result.arrivals == @arrivals.filter(record => time_falls_in(record, day, session))
+  claim result.departures == @departures.filter(record => time_falls_in(record, day, session))
   claim result.excuses == @excuses.filter(record => excuse_falls_in(record, day, session))
 
   window = day.arrival_window(session)
@@ -103,6 +104,9 @@ pub fn Student.in_session(self, day: Day, session: Session) -> Student {
     id: @id,
     name: @name,
     arrivals: @arrivals.filter(record => record.has_version(arrival => window.has(arrival))),
+    departures: @departures.filter(
+      record => record.has_version(departure => window.has(departure))
+    ),
     excuses: @excuses.filter(record => record.has_version(excuse => excuse.overlaps(period))),
   }
 }

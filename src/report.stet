@@ -8,7 +8,7 @@ import ./register { Student }
 import ./school { School }
 import ./sheet { BadFile }
 import ./timetable { Day, Hours, Session }
-import ./wall_clock { Time }
+import ./wall_clock { Period, Time }
 
 // The warnings are for what the clerk should look at before trusting the codes.
 pub type Report {
@@ -137,6 +137,18 @@ fn Report.add_corrections<T: Equal>(edit self, kind: Str, record: Record<T>, sho
   }
 }
 
+fn Report.add_times(edit self, kind: Str, listed: [Record<Time>], window: Period) {
+  date = @date
+  for record in listed {
+    @add_record(
+      kind,
+      record,
+      moment => window.has(moment),
+      moment => "at {wall_clock.show(moment, date)}",
+    )
+  }
+}
+
 fn Report.add_session(edit self, school: School, student: Student, session: Session) {
   date = @date
   hours = school.day.hours(session)
@@ -146,15 +158,8 @@ fn Report.add_session(edit self, school: School, student: Student, session: Sess
 
   listed = student.in_session(school.day, session)
   window = school.day.arrival_window(session)
-  for record in listed.arrivals {
-    @add_record(
-      "arrival",
-      record,
-      moment => window.has(moment),
-      moment => "at {wall_clock.show(moment, date)}",
-    )
-  }
-
+  @add_times("arrival", listed.arrivals, window)
+  @add_times("departure", listed.departures, window)
   for record in listed.excuses {
     @add_record(
       "excuse",
@@ -186,53 +191,84 @@ fn Report.check_day(edit self, day: Day, students: [Student]) {
   }
 }
 
-// Whether any of the arrivals, as corrected, is on this day and before the morning opens.
-spec fn has_early(arrivals: [Record<Time>], day: Day, as_of: Time) -> Bool {
-  any record in arrivals {
-    record.current(as_of) is some(arrival) and day.span.from <= arrival < day.opens
+// Whether any of the records, as corrected, is on this day and before the morning opens.
+spec fn has_early(times: [Record<Time>], day: Day, as_of: Time) -> Bool {
+  any record in times {
+    record.current(as_of) is some(moment) and day.span.from <= moment < day.opens
   }
 }
 
-// Such an arrival was probably typed on the 12-hour clock, but only the clerk can know.
-fn refuse_early_arrivals(day: Day, students: [Student], as_of: Time, date: Date) {
-  claim succeeds == every student in students { not has_early(student.arrivals, day, as_of) }
+spec fn is_early(student: Student, day: Day, as_of: Time) -> Bool {
+  has_early(student.arrivals, day, as_of) or has_early(student.departures, day, as_of)
+}
+
+// Returns a line for each of a student's arrivals, or departures, that's before the morning opens.
+fn early_problems(
+  kind: Str,
+  own_file: Str,
+  student: Str,
+  times: [Record<Time>],
+  day: Day,
+  as_of: Time,
+) -> List<Text> {
+  claim result.is_empty() == not has_early(times, day, as_of)
+
+  date = wall_clock.date_of(day.span.from)
+  var problems = List<Text>()
+  for at, record in times {
+    invariant problems.is_empty() == not has_early(times[..at], day, as_of)
+
+    moment = record.current(as_of) else continue
+    if not day.span.from <= moment < day.opens { continue }
+    (file, verb) = if record.winner(as_of) is none {
+      (own_file, "is at")
+    } else {
+      (loading.corrections_file, "is corrected to")
+    }
+
+    problems.push(
+      "{file}: {kind} {record.id} of student {student} "
+        + "{verb} {wall_clock.show(moment, date)}, "
+        + "before the morning opens at {wall_clock.show(day.opens, date)}, "
+        + "so check it, and use the 24-hour clock"
+    )
+  }
+
+  problems
+}
+
+// Such a time was probably typed on the 12-hour clock, but only the clerk can know.
+fn refuse_early_times(day: Day, students: [Student], as_of: Time) {
+  claim succeeds == every student in students { not is_early(student, day, as_of) }
 
   var problems = List<Text>()
   for at, student in students {
-    invariant problems.is_empty()
-      == every done in students[..at] { not has_early(done.arrivals, day, as_of) }
+    invariant problems.is_empty() == every done in students[..at] { not is_early(done, day, as_of) }
 
-    spec was_empty = problems.is_empty()
-    for index, record in student.arrivals {
-      invariant problems.is_empty()
-        == (was_empty and not has_early(student.arrivals[..index], day, as_of))
-
-      arrival = record.current(as_of) else continue
-      if not day.span.from <= arrival < day.opens { continue }
-      (file, verb) = if record.winner(as_of) is none {
-        (loading.arrivals_file, "is at")
-      } else {
-        (loading.corrections_file, "is corrected to")
-      }
-
-      problems.push(
-        "{file}: arrival {record.id} of student {student.id} "
-          + "{verb} {wall_clock.show(arrival, date)}, "
-          + "before the morning opens at {wall_clock.show(day.opens, date)}, "
-          + "so check it, and use the 24-hour clock"
+    problems.append(
+      early_problems("arrival", loading.arrivals_file, student.id, student.arrivals, day, as_of)
+    )
+    problems.append(
+      early_problems(
+        "departure",
+        loading.departures_file,
+        student.id,
+        student.departures,
+        day,
+        as_of,
       )
-    }
+    )
   }
 
   if not problems.is_empty() { fail BadFile { problems } }
 }
 
 pub fn write(school: School, students: [Student], as_of: Time, now: Time) -> Report {
-  // There's a report just when nobody is said to have arrived before the morning opens.
-  claim succeeds == every student in students { not has_early(student.arrivals, school.day, as_of) }
+  // There's a report just when nobody is said to have arrived or left before the morning opens.
+  claim succeeds == every student in students { not is_early(student, school.day, as_of) }
 
+  refuse_early_times(school.day, students, as_of)
   date = wall_clock.date_of(school.day.span.from)
-  refuse_early_arrivals(school.day, students, as_of, date)
   var report = Report { date, as_of, now }
   report.check_day(school.day, students)
   report.add_line(

@@ -1,6 +1,5 @@
 import ./helpers { period, sessions_csv, today, when }
 import ./records { Correction }
-import ./wall_clock { Period }
 
 fn report_on(student: Student) -> Report {
   write(school.read(sessions_csv, today()), [student], as_of: when("16:00"), now: when("16:00"))
@@ -36,6 +35,31 @@ test "each code comes with the records of its own session" {
         arrival A2 at 13:05 (choir)
 
     """
+}
+
+test "departures are listed between the arrivals and the excuses, in their file's order" {
+  student = Student {
+    id: "S1",
+    name: "Ada",
+    arrivals: [Record { id: "A1", original: when("08:40") }],
+    departures: [
+      Record { id: "D1", original: when("11:59:59"), note: "sick" },
+      Record { id: "D2", original: when("12:00") },
+      Record { id: "D3", original: when("10:00") },
+      Record { id: "D4", original: when("2027-01-05 10:00") },
+    ],
+    excuses: [Record { id: "E1", original: period("10:00", "12:00") }],
+  }
+
+  expect sessions_of(student).lines() == [
+    "  morning    AM  present: arrived at 08:40",
+    "    arrival A1 at 08:40",
+    "    departure D1 at 11:59:59 (sick)",
+    "    departure D3 at 10:00",
+    "    excuse E1 from 10:00 to 12:00",
+    "  afternoon  u  unexcused absence: no arrival; no excuse from 13:00",
+    "    departure D2 at 12:00",
+  ]
 }
 
 test "a record that was moved is shown in both sessions" {

@@ -7,7 +7,7 @@ pub data Hours { starts: Time, roll_closes: Time, ends: Time } where starts <= r
 
 pub fn Hours.period(self) -> Period { Period { from: @starts, to: @ends } }
 
-// `span` runs from midnight to midnight. Nobody can really arrive before the morning `opens`.
+// `span` runs from midnight to midnight. Nobody can really come or go before the morning `opens`.
 pub data Day { span: Period, opens: Time, morning: Hours, afternoon: Hours }
   where span.from <= opens <= morning.starts
     and morning.ends <= afternoon.starts
@@ -20,8 +20,8 @@ pub fn Day.hours(self, session: Session) -> Hours {
   }
 }
 
-// The times at which an arrival belongs to this session. One at lunchtime is early for the
-// afternoon.
+// The times at which an arrival or a departure bears on this session. An arrival at lunchtime is
+// early for the afternoon.
 pub fn Day.arrival_window(self, session: Session) -> Period {
   match session {
     :morning => Period { from: @span.from, to: @morning.ends }
