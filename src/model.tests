@@ -281,6 +281,21 @@ fn Model.add_session(edit self, pupil: Pupil, half: Half, corrections_file: Str)
   }
 }
 
+fn Model.check_departures(edit self, pupil: Pupil) {
+  own = @entries.filter(entry => entry.pupil == pupil)
+  for hour in 0..24 {
+    if has_record_at(own, :arrival, hour) { return }
+    for number, entry in @entries {
+      if entry.pupil == pupil and has_record_at([entry], :departure, hour) {
+        @warnings.add(
+          "departure R{number} of student {pupil.name} at {clock(hour)} "
+            + "has no arrival before it, so check it"
+        )
+      }
+    }
+  }
+}
+
 // A line for each arrival or departure that, as corrected, is on the day and before it opens.
 fn model_refusal(entries: [Entry], opens: Int) -> List<Text> {
   var lines = List<Text>()
@@ -318,6 +333,7 @@ fn expect_model_report(entries: [Entry], seed: u64, opening: Opening?, now_hour:
   for pupil in Pupil.all {
     model.lines.append(["", pupil.name])
     for half in Half.all { model.add_session(pupil, half, files.corrections) }
+    model.check_departures(pupil)
   }
 
   if not List.filled_by(24, hour => has_record_at(entries, :arrival, hour)).has(true) {

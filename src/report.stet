@@ -191,6 +191,24 @@ fn Report.check_day(edit self, day: Day, students: [Student]) {
   }
 }
 
+// A departure with no arrival before it means that one is missing, or that a row is mistyped.
+fn Report.check_departures(edit self, day: Day, student: Student) {
+  as_of = @as_of
+  first_arrival = student.arrivals
+    .filter_map(record => record.current(as_of))
+    .filter(arrival => day.span.has(arrival))
+    .min()
+  for record in student.departures {
+    departure = record.current(as_of) else continue
+    if day.span.has(departure) and not (first_arrival is some(arrival) and arrival <= departure) {
+      @warnings.add(
+        "departure {record.id} of student {student.id} at {wall_clock.show(departure, @date)} "
+          + "has no arrival before it, so check it"
+      )
+    }
+  }
+}
+
 // Whether any of the records, as corrected, is on this day and before the morning opens.
 spec fn has_early(times: [Record<Time>], day: Day, as_of: Time) -> Bool {
   any record in times {
@@ -278,6 +296,7 @@ pub fn write(school: School, students: [Student], as_of: Time, now: Time) -> Rep
     report.add_line("")
     report.add_line("{student.id} {student.name}".trim_end())
     for session in Session.all { report.add_session(school, student, session) }
+    report.check_departures(school.day, student)
   }
 
   report

@@ -160,6 +160,32 @@ test "a tie over an excuse is warned of once, though both sessions list it" {
   ]
 }
 
+test "just a departure with no arrival before it that day is warned of" {
+  arrivals = [
+    Record { id: "A1", original: when("2027-01-05 08:40") },
+    Record { id: "A2", original: when("08:40"), corrections: [correction("C1", "11:00", none)] },
+    Record { id: "A3", original: when("10:00") },
+  ]
+
+  departures = [
+    Record { id: "D1", original: when("09:59:59") },
+    Record { id: "D2", original: when("10:00") },
+    Record { id: "D3", original: when("14:00") },
+    Record { id: "D4", original: when("2027-01-04 09:00") },
+    Record { id: "D5", original: when("09:00"), corrections: [correction("C2", "11:00", none)] },
+    Record {
+      id: "D6",
+      original: when("13:00"),
+      corrections: [correction("C3", "11:00", when("09:00"))],
+    },
+  ]
+
+  expect report_on(Student { id: "S1", name: "Ada", arrivals, departures }).warnings.keys() == [
+    "departure D1 of student S1 at 09:59:59 has no arrival before it, so check it",
+    "departure D6 of student S1 at 09:00 has no arrival before it, so check it",
+  ]
+}
+
 test "no name or note can add a line" (text: Text) {
   arrival = Record { id: "{text}\n", original: when("08:40"), note: "\n{text}" }
   expect report_on(Student { id: text, name: "a\nb{text}", arrivals: [arrival] }).text.lines().size
