@@ -4,89 +4,161 @@ import ./wall_clock { Period, Time }
 
 pub type Mark = present | late | excused | unexcused
 
-// `arrived` is the first arrival that belongs to the session. For an unexcused absence, `gap` is
-// the first moment that the student missed with no excuse.
-pub data Decision { mark: Mark, arrived: Time?, gap: Time? = none }
+// `arrived` is the arrival that decides. If the session has arrivals and all are undone, `left` is
+// the last departure by its start. For an unexcused absence, `gap` is the first moment that the
+// student missed with no excuse.
+pub data Decision { mark: Mark, arrived: Time?, left: Time? = none, gap: Time? = none }
 
-// Whether the student turned up for this session by `limit`.
-pub spec fn came_by(day: Day, session: Session, arrivals: [Time], limit: Int) -> Bool {
-  earliest = if session is :morning { day.span.from } else { day.morning.ends }
-  any arrival in arrivals { earliest <= arrival <= limit }
+// When one student came and went, in any order, and on any day.
+pub data Movements { arrivals: List<Time>, departures: List<Time> = [] }
+
+// At the same moment an arrival comes before a departure, so one at `arrival` counts.
+pub spec fn left_since(moves: Movements, arrival: Int, limit: Int) -> Bool {
+  any departure in moves.departures { arrival <= departure <= limit }
+}
+
+// Whether this is one of the session's arrivals, undone or not.
+pub spec fn belongs(day: Day, session: Session, arrival: Int) -> Bool {
+  match session {
+    :morning => day.span.from <= arrival < day.morning.ends
+    :afternoon => day.morning.ends <= arrival < day.span.to
+  }
+}
+
+// Whether the student turned up for this session by `limit`, in an arrival that isn't undone.
+pub spec fn came_by(day: Day, session: Session, moves: Movements, limit: Int) -> Bool {
+  starts = if session is :morning { day.morning.starts } else { day.afternoon.starts }
+  any arrival in moves.arrivals {
+    belongs(day, session, arrival) and arrival <= limit and not left_since(moves, arrival, starts)
+  }
+}
+
+// Whether the student had turned up for this session by `moment`, and hadn't left again.
+pub spec fn is_there(day: Day, session: Session, moves: Movements, moment: Int) -> Bool {
+  any arrival in moves.arrivals {
+    belongs(day, session, arrival) and arrival <= moment and not left_since(moves, arrival, moment)
+  }
+}
+
+// Whether the session has arrivals, and a departure undoes each of them.
+pub spec fn is_all_undone(day: Day, session: Session, moves: Movements) -> Bool {
+  (any arrival in moves.arrivals { belongs(day, session, arrival) })
+    and not came_by(day, session, moves, day.span.to)
 }
 
 pub spec fn is_covered(excuses: [Period], moment: Int) -> Bool {
   any excuse in excuses { excuse.from <= moment < excuse.to }
 }
 
-// Returns the first moment of `missed` that no excuse covers. Excuses that touch or overlap add up.
-fn first_gap(excuses: [Period], missed: Period) -> Time? {
+fn last_by(times: [Time], limit: Int) -> Time? { times.filter(time => time <= limit).max() }
+
+fn first_after(times: [Time], limit: Int) -> Time? { times.filter(time => time > limit).min() }
+
+spec fn is_in_school(moves: Movements, moment: Int) -> Bool {
+  any arrival in moves.arrivals { arrival <= moment and not left_since(moves, arrival, moment) }
+}
+
+// Returns the first moment of `period` at which the student is neither in school nor excused.
+// Excuses that touch or overlap add up.
+fn first_gap(moves: Movements, excuses: [Period], period: Period) -> Time? {
   claim if result is some(gap) {
-    missed.from <= gap < missed.to and not is_covered(excuses, gap)
+    period.from <= gap < period.to and not is_in_school(moves, gap) and not is_covered(excuses, gap)
   }
 
-  claim every moment in missed.from..(result else missed.to) { is_covered(excuses, moment) }
+  claim every moment in period.from..(result else period.to) {
+    is_in_school(moves, moment) or is_covered(excuses, moment)
+  }
 
-  var reached = missed.from
-  while reached < missed.to {
-    // Each excuse takes over where the last one stopped, so nothing before `reached` is left out.
-    invariant every moment in missed.from..reached { is_covered(excuses, moment) }
+  var reached = period.from
+  while reached < period.to {
+    // Each stay or excuse takes over where the last one stopped, so no moment is left out.
+    invariant every moment in period.from..reached {
+      is_in_school(moves, moment) or is_covered(excuses, moment)
+    }
 
-    covering = excuses.first_where(excuse => excuse.has(reached)) else return reached
-    reached = covering.to
+    if last_by(moves.arrivals, reached) is some(arrival)
+        and not moves.departures.any(departure => arrival <= departure <= reached) {
+      reached = first_after(moves.departures, reached) else return none
+    } else {
+      covering = excuses.first_where(excuse => excuse.has(reached)) else return reached
+      reached = covering.to
+    }
   }
 
   none
 }
 
-// The arrivals and excuses may be in any order, and from any day.
-pub fn decide(day: Day, session: Session, arrivals: [Time], excuses: [Period]) -> Decision {
+// The excuses may be in any order, and from any day.
+pub fn decide(day: Day, session: Session, moves: Movements, excuses: [Period]) -> Decision {
   spec own_hours = if session is :morning { day.morning } else { day.afternoon }
-  claim (result.mark is :present) == came_by(day, session, arrivals, own_hours.starts)
-  claim (result.mark is :present | :late) == came_by(day, session, arrivals, own_hours.roll_closes)
+  claim (result.mark is :present) == came_by(day, session, moves, own_hours.starts)
+  claim (result.mark is :present | :late) == came_by(day, session, moves, own_hours.roll_closes)
 
-  // An absence is excused just when the student had arrived, or had an excuse, at every moment.
+  // An absence is excused just when the student was there, or had an excuse, at every moment.
   claim if result.mark is :excused {
     every moment in own_hours.starts..own_hours.ends {
-      came_by(day, session, arrivals, moment) or is_covered(excuses, moment)
+      is_there(day, session, moves, moment) or is_covered(excuses, moment)
     }
   }
 
   claim if result.mark is :unexcused {
     result.gap is some(gap)
       and own_hours.starts <= gap < own_hours.ends
-      and not came_by(day, session, arrivals, gap)
+      and not is_there(day, session, moves, gap)
       and not is_covered(excuses, gap)
-      and every moment in own_hours.starts..gap { is_covered(excuses, moment) }
+      and every moment in own_hours.starts..gap {
+        is_there(day, session, moves, moment) or is_covered(excuses, moment)
+      }
   }
 
-  // The arrival that's reported is the session's first, if it has any.
-  spec cutoff = if session is :morning { day.morning.ends } else { day.span.to }
-  claim (result.arrived is not none) == came_by(day, session, arrivals, cutoff - 1)
+  // The arrival that's reported is the session's first that isn't undone, if it has any.
+  claim (result.arrived is not none) == came_by(day, session, moves, day.span.to)
   claim if result.arrived is some(first) {
-    came_by(day, session, arrivals, first) and not came_by(day, session, arrivals, first - 1)
+    came_by(day, session, moves, first) and not came_by(day, session, moves, first - 1)
+  }
+
+  // The departure that's reported in its place is the last by the session's start.
+  claim (result.left is not none) == is_all_undone(day, session, moves)
+  claim if result.left is some(last) {
+    moves.departures.has(last)
+      and last <= own_hours.starts
+      and not left_since(moves, last + 1, own_hours.starts)
   }
 
   hours = day.hours(session)
   window = day.arrival_window(session)
-  arrived = arrivals.filter(arrival => window.has(arrival)).min()
+  arrivals = moves.arrivals.filter(arrival => window.has(arrival))
+  last_left = last_by(moves.departures, hours.starts)
+  arrived = if last_left is some(departure) {
+    first_after(arrivals, departure)
+  } else {
+    arrivals.min()
+  }
+
   if arrived is some(moment) and moment <= hours.roll_closes {
     return Decision { mark: if moment <= hours.starts { :present } else { :late }, arrived }
   }
 
-  missed = Period { from: hours.starts, to: min(arrived else hours.ends, hours.ends) }
-  gap = first_gap(excuses, missed)
-  Decision { mark: if gap is none { :excused } else { :unexcused }, arrived, gap }
+  left = if arrived is none and not arrivals.is_empty() { last_left } else { none }
+  gap = first_gap(Movements { ..moves, arrivals }, excuses, hours.period())
+  Decision { mark: if gap is none { :excused } else { :unexcused }, arrived, left, gap }
 }
 
-// However many arrivals are added after the morning has ended, the morning keeps its mark.
-pub proof fn afternoon_arrivals_leave_the_morning_alone(
+// Whether `after` is `before` with some times added, none of which is earlier than `from`.
+spec fn adds_only_from(before: [Time], after: [Time], from: Int) -> Bool {
+  (every time in before { after.has(time) })
+    and every time in after { before.has(time) or time >= from }
+}
+
+// However many arrivals and departures are added from the morning's end on, it keeps its mark.
+pub proof fn the_afternoon_leaves_the_morning_alone(
   day: Day,
-  before: [Time],
-  after: [Time],
+  before: Movements,
+  after: Movements,
   excuses: [Period],
 ) {
-  require every arrival in before { after.has(arrival) }
-  require every arrival in after { before.has(arrival) or arrival >= day.morning.ends }
+  require adds_only_from(before.arrivals, after.arrivals, day.morning.ends)
+  require adds_only_from(before.departures, after.departures, day.morning.ends)
 
   claim decide(day, :morning, after, excuses).mark == decide(day, :morning, before, excuses).mark
 }
@@ -95,7 +167,7 @@ pub proof fn afternoon_arrivals_leave_the_morning_alone(
 pub proof fn excuses_stay_in_their_sessions(
   day: Day,
   session: Session,
-  arrivals: [Time],
+  moves: Movements,
   before: [Period],
   after: [Period],
 ) {
@@ -106,5 +178,5 @@ pub proof fn excuses_stay_in_their_sessions(
     before.has(excuse) or excuse.to <= hours.starts or excuse.from >= hours.ends
   }
 
-  claim decide(day, session, arrivals, after).mark == decide(day, session, arrivals, before).mark
+  claim decide(day, session, moves, after).mark == decide(day, session, moves, before).mark
 }

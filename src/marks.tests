@@ -1,8 +1,15 @@
 import ./helpers { period, school_day, when }
 
+fn movements(arrivals: [Str], departures: [Str] = []) -> Movements {
+  Movements {
+    arrivals: arrivals.map(text => when(text)),
+    departures: departures.map(text => when(text)),
+  }
+}
+
 // Returns the morning's mark and the afternoon's.
-fn marks(arrivals: [Str], excuses: [Period] = []) -> (Mark, Mark) {
-  times = arrivals.map(text => when(text))
+fn marks(arrivals: [Str], excuses: [Period] = [], departures: [Str] = []) -> (Mark, Mark) {
+  times = movements(arrivals, departures)
   (
     decide(school_day(), :morning, times, excuses).mark,
     decide(school_day(), :afternoon, times, excuses).mark,
@@ -43,7 +50,7 @@ test "an excuse for part of a session has to cover all the time that was missed"
   expect marks([each("10:00", "10:30")], [dentist]).0 == :excused
   expect marks([each("10:31", "13:00")], [dentist]).0 == :unexcused
   expect marks(["10:00"], [period("08:46", "10:30")]).0 == :unexcused
-  expect decide(school_day(), :morning, [], [dentist]).gap == when("10:30")
+  expect decide(school_day(), :morning, movements([]), [dentist]).gap == when("10:30")
 }
 
 test "excuses add up if they leave no gap" {
@@ -57,4 +64,40 @@ test "the time after school needs no excuse" {
 
 test "a student who comes in time is present or late, even with an excuse" {
   expect marks(["08:30", "13:10"], [period("08:00", "16:00")]) == (:present, :late)
+}
+
+test "a departure by the start undoes the arrivals before it, and a later one doesn't" {
+  expect marks(["08:20"], departures: [each("08:20", "08:30", "08:45")]).0 == :unexcused
+  expect marks(["08:20"], departures: [each("08:19:59", "08:45:01", "2027-01-07 08:30")]).0
+    == :present
+  expect marks(["09:00"], departures: [each("08:45", "09:00", "09:05")]).0 == :late
+}
+
+test "the first arrival that isn't undone decides" {
+  expect marks(["08:45", "08:20"], departures: ["08:30"]).0 == :present
+  expect marks(["08:20", "09:15"], departures: ["08:30"]).0 == :late
+  expect marks(["08:20", "08:35", "09:15:01"], departures: ["08:40", "08:30"]).0 == :unexcused
+}
+
+test "the last departure by the start is named, just if it leaves no arrival to decide" {
+  departures = ["08:40", "08:30", "10:00"]
+  expect decide(school_day(), :morning, movements(["08:20"], departures), []).left == when("08:40")
+  expect decide(school_day(), :morning, movements(["08:20", "11:00"], departures), []).left is none
+  expect decide(school_day(), :afternoon, movements(["08:20"], departures), []).left is none
+}
+
+test "an absent student also misses the time from a departure until the next arrival" {
+  (arrivals, departure, gap) = each<(List<Str>, Str, Time?)>(
+    (["09:50"], "09:49:59", none),
+    (["09:50"], "09:50", when("10:00")),
+    (["09:50"], "10:30", when("11:00")),
+    (["09:50", "11:00"], "10:30", none),
+    (["09:50", "11:00"], "10:29:59", when("10:29:59")),
+    (["09:50", "11:00:01"], "10:30", when("11:00")),
+    (["09:50", "11:00"], "11:00", when("11:00")),
+    (["09:50"], "11:59:59", when("11:59:59")),
+    (["09:50"], "12:00", none),
+  )
+  excuses = [period("08:30", "10:00"), period("10:30", "11:00")]
+  expect decide(school_day(), :morning, movements(arrivals, [departure]), excuses).gap == gap
 }

@@ -54,22 +54,57 @@ fn corrected(entry: Entry) -> Span? {
   span
 }
 
-// Walks through the session an hour at a time, from `opens`, when arrivals begin to count for it.
-fn model_code(entries: [Entry], opens: Int, starts: Int, closes: Int, ends: Int) -> Text {
-  arrivals = entries.filter(entry => entry.kind is :arrival).filter_map(corrected)
-  excuses = entries.filter(entry => entry.kind is :excuse).filter_map(corrected)
-  var absence = "E"
-  for hour in opens..ends {
-    if arrivals.any(span => span.from == hour) {
-      return if hour <= starts { "P" } else if hour <= closes { "L" } else { absence }
-    }
+// These are the rows of `sessions`. An arrival from `opens` until `shuts` belongs to the session.
+table Half  | opens: Int | starts: Int | closes: Int | ends: Int | shuts: Int {
+  morning   | 0          | 6           | 8           | 11        | 11
+  afternoon | 11         | 13          | 15          | 18        | 24
+}
 
-    if hour >= starts and not excuses.any(span => span.from <= hour < span.from + span.length) {
-      absence = "U"
-    }
+// The hours of the session's arrivals, whether they're undone or not.
+fn session_arrivals(entries: [Entry], half: Half) -> List<Int> {
+  List
+    .filled_by(24, hour => hour)
+    .filter(hour => half.opens <= hour < half.shuts and has_record_at(entries, :arrival, hour))
+}
+
+fn last_left(entries: [Entry], half: Half) -> Int? {
+  for hour in reverse 0..half.starts + 1 {
+    if has_record_at(entries, :departure, hour) { return hour }
   }
 
-  absence
+  none
+}
+
+// Walks through the day, and forgets the arrivals so far at each departure by the session's start.
+fn deciding_arrival(entries: [Entry], half: Half) -> Int? {
+  arrivals = session_arrivals(entries, half)
+  var first: Int? = none
+  for hour in 0..24 {
+    if first is none and arrivals.has(hour) { first = hour }
+    if hour <= half.starts and has_record_at(entries, :departure, hour) { first = none }
+  }
+
+  first
+}
+
+// Walks through the session of a student who's absent, to the first hour that's missed unexcused.
+fn model_gap(entries: [Entry], half: Half) -> Int? {
+  var is_out = true
+  for hour in half.starts..half.ends {
+    if has_record_at(entries, :arrival, hour) { is_out = false }
+    if has_record_at(entries, :departure, hour) { is_out = true }
+    if is_out and not has_record_at(entries, :excuse, hour) { return hour }
+  }
+
+  none
+}
+
+fn model_code(entries: [Entry], half: Half) -> Text {
+  if deciding_arrival(entries, half) is some(hour) and hour <= half.closes {
+    return if hour <= half.starts { "P" } else { "L" }
+  }
+
+  if model_gap(entries, half) is none { "E" } else { "U" }
 }
 
 fn stamp(hour: Int) -> Text { "2027-01-0{6 + hour.floor_div(24)} {hour.floor_mod(24)}:00" }
@@ -122,8 +157,8 @@ test "the printed codes match the model" (entries: List<Entry>, seed: u64) {
   for pupil in Pupil.all {
     own = entries.filter(entry => entry.pupil == pupil)
     expected.push(pupil.name)
-    expected.push("morning {model_code(own, 0, 6, 8, 11)}")
-    expected.push("afternoon {model_code(own, 11, 13, 15, 18).lower_ascii()}")
+    expected.push("morning {model_code(own, :morning)}")
+    expected.push("afternoon {model_code(own, :afternoon).lower_ascii()}")
   }
 
   lines = printed(sessions(0), files_for(entries, seed)).text.lines()
@@ -132,12 +167,6 @@ test "the printed codes match the model" (entries: List<Entry>, seed: u64) {
 }
 
 // The rest of the model writes out the whole report: the reasons, the records and the warnings.
-
-// These are the rows of `sessions`. An arrival from `opens` until `shuts` belongs to the session.
-table Half  | opens: Int | starts: Int | closes: Int | ends: Int | shuts: Int {
-  morning   | 0          | 6           | 8           | 11        | 11
-  afternoon | 11         | 13          | 15          | 18        | 24
-}
 
 fn clock(hour: Int) -> Text {
   hour_of_day = "{hour.floor_mod(24).zero_pad(2)}:00"
@@ -176,10 +205,11 @@ fn has_record_at(entries: [Entry], kind: Kind, hour: Int) -> Bool {
 }
 
 fn model_reason(entries: [Entry], half: Half, code: Str) -> Text {
-  var arrival = "no arrival", gap = ""
-  for hour in reverse half.opens..half.shuts {
-    if has_record_at(entries, :arrival, hour) { arrival = "arrived at {clock(hour)}" }
-    if hour >= half.starts and not has_record_at(entries, :excuse, hour) { gap = clock(hour) }
+  var arrival = "no arrival"
+  if deciding_arrival(entries, half) is some(hour) {
+    arrival = "arrived at {clock(hour)}"
+  } else if not session_arrivals(entries, half).is_empty() {
+    arrival = "left at {clock(last_left(entries, half) else panic("a departure undid them"))}"
   }
 
   if code == "P" { return "present: {arrival}" }
@@ -187,7 +217,7 @@ fn model_reason(entries: [Entry], half: Half, code: Str) -> Text {
     return "late: {arrival}, after the start at {clock(half.starts)}"
   }
 
-  if arrival != "no arrival" {
+  if arrival.starts_with("arrived") {
     arrival.add(", after roll call closed at {clock(half.closes)}")
   }
 
@@ -195,7 +225,8 @@ fn model_reason(entries: [Entry], half: Half, code: Str) -> Text {
     return "excused absence: {arrival}; all the time missed is excused"
   }
 
-  "unexcused absence: {arrival}; no excuse from {gap}"
+  gap = model_gap(entries, half) else panic("it's unexcused")
+  "unexcused absence: {arrival}; no excuse from {clock(gap)}"
 }
 
 data Model {
@@ -269,7 +300,7 @@ fn Model.add_record(edit self, number: Int, half: Half, corrections_file: Str) {
 
 fn Model.add_session(edit self, pupil: Pupil, half: Half, corrections_file: Str) {
   own = @entries.filter(entry => entry.pupil == pupil)
-  code = model_code(own, half.opens, half.starts, half.closes, half.ends)
+  code = model_code(own, half)
   heading = if half is :morning { "morning    {code}" } else { "afternoon  {code.lower_ascii()}" }
   @lines.push("  {heading}  {model_reason(own, half, code)}")
   for kind in Kind.all {
@@ -384,6 +415,30 @@ test "a lone record at any hour is reported as the model says" {
     for length in 1..=14 {
       excuse = Entry { pupil: :ann, kind: :excuse, span: Span { from, length }, changes: [] }
       expect_model_report([excuse], 0, opening)
+    }
+  }
+}
+
+fn entry_at(kind: Kind, from: Hour, length: Length = 1) -> Entry {
+  Entry { pupil: :ann, kind, span: Span { from, length }, changes: [] }
+}
+
+// Generated entries seldom put several of one student's movements around the same edge.
+test "any two arrivals and two departures near a session's edges are reported as the model says" {
+  set_time_limit(120s)
+  hours = each<List<Hour>>([5, 6, 7, 8, 9, 10, 11], [10, 11, 13, 14, 15, 16, 17, 18])
+  excuses = each<List<Entry>>([], [entry_at(:excuse, 6, 4), entry_at(:excuse, 13, 4)])
+  var pairs = List<List<Hour>>()
+  for at, first in hours {
+    pairs.push([first])
+    for second in hours[at + 1..] { pairs.push([second, first]) }
+  }
+
+  for arrivals in pairs {
+    for departures in pairs {
+      moves = arrivals.map(hour => entry_at(:arrival, hour))
+        + departures.map(hour => entry_at(:departure, hour))
+      expect_model_report(moves + excuses, 0, opening: 0)
     }
   }
 }

@@ -1,5 +1,5 @@
 // Joins the rules: corrects a student's records, and then decides each session from them.
-import ./marks { Decision }
+import ./marks { Decision, Movements, came_by, is_there }
 import ./records { Record }
 import ./timetable { Day, Session }
 import ./wall_clock { Period, Time }
@@ -12,11 +12,24 @@ pub data Student {
   excuses: List<Record<Period>> = [],
 }
 
-spec fn came_by(student: Student, day: Day, session: Session, as_of: Time, limit: Int) -> Bool {
-  earliest = if session is :morning { day.span.from } else { day.morning.ends }
-  any record in student.arrivals {
-    record.current(as_of) is some(arrival) and earliest <= arrival <= limit
+fn Student.movements(self, as_of: Time) -> Movements {
+  claim holds_current(result.arrivals, @arrivals, as_of)
+  claim holds_current(result.departures, @departures, as_of)
+
+  Movements {
+    arrivals: @arrivals.filter_map(record => record.current(as_of)),
+    departures: @departures.filter_map(record => record.current(as_of)),
   }
+}
+
+// Whether `times` are just what the records say at `as_of`.
+spec fn holds_current(times: [Time], listed: [Record<Time>], as_of: Time) -> Bool {
+  (every time in times {
+    any record in listed { record.current(as_of) == time }
+  })
+    and every record in listed {
+      if record.current(as_of) is some(time) { times.has(time) }
+    }
 }
 
 spec fn is_covered(student: Student, as_of: Time, moment: Int) -> Bool {
@@ -27,19 +40,27 @@ spec fn is_covered(student: Student, as_of: Time, moment: Int) -> Bool {
 
 pub fn Student.decide(self, day: Day, session: Session, as_of: Time) -> Decision {
   spec hours = if session is :morning { day.morning } else { day.afternoon }
-  claim (result.mark is :present) == came_by(self, day, session, as_of, hours.starts)
-  claim (result.mark is :present | :late) == came_by(self, day, session, as_of, hours.roll_closes)
+  spec moves = @movements(as_of)
+  claim (result.mark is :present) == came_by(day, session, moves, hours.starts)
+  claim (result.mark is :present | :late) == came_by(day, session, moves, hours.roll_closes)
   claim if result.mark is :excused | :unexcused {
     (result.mark is :excused) == every moment in hours.starts..hours.ends {
-      came_by(self, day, session, as_of, moment) or is_covered(self, as_of, moment)
+      is_there(day, session, moves, moment) or is_covered(self, as_of, moment)
     }
   }
 
-  // The arrival that's reported is the session's first, if it has any.
-  spec cutoff = if session is :morning { day.morning.ends } else { day.span.to }
-  claim (result.arrived is not none) == came_by(self, day, session, as_of, cutoff - 1)
+  // The arrival that's reported is the session's first that isn't undone, if it has any.
+  claim (result.arrived is not none) == came_by(day, session, moves, day.span.to)
   claim if result.arrived is some(first) {
-    came_by(self, day, session, as_of, first) and not came_by(self, day, session, as_of, first - 1)
+    came_by(day, session, moves, first) and not came_by(day, session, moves, first - 1)
+  }
+
+  // The departure that's reported in its place is the last by the session's start.
+  claim (result.left is not none) == marks.is_all_undone(day, session, moves)
+  claim if result.left is some(last) {
+    moves.departures.has(last)
+      and last <= hours.starts
+      and not marks.left_since(moves, last + 1, hours.starts)
   }
 
   // The gap that's reported is the first moment that the student missed with no excuse.
@@ -47,9 +68,23 @@ pub fn Student.decide(self, day: Day, session: Session, as_of: Time) -> Decision
   claim if result.mark is :unexcused {
     result.gap is some(gap)
       and hours.starts <= gap < hours.ends
-      and not came_by(self, day, session, as_of, gap)
+      and not is_there(day, session, moves, gap)
       and not is_covered(self, as_of, gap)
-      and every moment in hours.starts..gap { is_covered(self, as_of, moment) }
+      and every moment in hours.starts..gap {
+        is_there(day, session, moves, moment) or is_covered(self, as_of, moment)
+      }
+  }
+
+  // Nobody is present or late if they left by the start, and weren't back by the close of roll
+  // call.
+  claim if result.mark is :present | :late {
+    every record in @departures {
+      if record.current(as_of) is some(left) and left <= hours.starts {
+        any other in @arrivals {
+          other.current(as_of) is some(back) and left < back <= hours.roll_closes
+        }
+      }
+    }
   }
 
   // Nobody is excused without an excuse of their own that still stands and reaches this session.
@@ -70,9 +105,8 @@ pub fn Student.decide(self, day: Day, session: Session, as_of: Time) -> Decision
     }
   }
 
-  arrivals = @arrivals.filter_map(record => record.current(as_of))
   excuses = @excuses.filter_map(record => record.current(as_of))
-  marks.decide(day, session, arrivals, excuses)
+  marks.decide(day, session, @movements(as_of), excuses)
 }
 
 spec fn time_falls_in(record: Record<Time>, day: Day, session: Session) -> Bool {
@@ -122,14 +156,17 @@ pub proof fn listed_records_explain_the_mark(
   claim student.in_session(day, session).decide(day, session, as_of)
     == student.decide(day, session, as_of)
 
-  // Both have the same arrivals and the same cover, at every moment that the session looks at.
+  // Both have the same movements and the same cover, at every moment that the session looks at.
   listed = student.in_session(day, session)
   hours = day.hours(session)
-  cutoff = if session is :morning { day.morning.ends } else { day.span.to }
   prove every limit: Int {
-    if limit < cutoff {
-      came_by(listed, day, session, as_of, limit) == came_by(student, day, session, as_of, limit)
-    }
+    came_by(day, session, listed.movements(as_of), limit)
+      == came_by(day, session, student.movements(as_of), limit)
+  }
+
+  prove every moment in hours.starts..hours.ends {
+    is_there(day, session, listed.movements(as_of), moment)
+      == is_there(day, session, student.movements(as_of), moment)
   }
 
   prove every moment in hours.starts..hours.ends {

@@ -27,7 +27,11 @@ fn reason(decision: Decision, hours: Hours, date: Date) -> Text {
   closes = wall_clock.show(hours.roll_closes, date)
   arrival = match decision.arrived {
     some(moment) => "arrived at {wall_clock.show(moment, date)}"
-    none => "no arrival"
+    none => if decision.left is some(moment) {
+      "left at {wall_clock.show(moment, date)}"
+    } else {
+      "no arrival"
+    }
   }
 
   absence = if decision.arrived is none {
