@@ -32,10 +32,12 @@ fn read_clock() -> Time {
   wall_clock.at(local.date, local.time)
 }
 
-// A broken link fails to read just as a missing file does, so this asks first whether it's there.
-fn read_departures(folder: Path) -> Text? {
+// If arrivals carry over, the file is required, or a misnamed one would mark present every child
+// who went home. A broken link fails to read as if it were missing, so this asks whether it's
+// there.
+fn read_departures(folder: Path, is_required: Bool) -> Text? {
   path: Path = "{folder}/{loading.departures_file}"
-  if io.exists(path) { io.read_text(path) } else { none }
+  if is_required or io.exists(path) { io.read_text(path) } else { none }
 }
 
 fn make_report(folder: Path, date: Date, as_of: Time, now: Time) -> Report {
@@ -43,7 +45,7 @@ fn make_report(folder: Path, date: Date, as_of: Time, now: Time) -> Report {
   students = loading.read(loading.Files {
     students: io.read_text("{folder}/{loading.students_file}"),
     arrivals: io.read_text("{folder}/{loading.arrivals_file}"),
-    departures: read_departures(folder),
+    departures: read_departures(folder, is_required: settings.day.carries_over),
     excuses: io.read_text("{folder}/{loading.excuses_file}"),
     corrections: io.read_text("{folder}/{loading.corrections_file}"),
   })
@@ -62,6 +64,13 @@ fn run(options: Options) -> u8 {
       and loading.read returned _
       and sheet.each_row never failed
       and io.read_text never failed
+  }
+
+  // Nor are any printed for a school that signs in once, unless its departures were read.
+  claim before loading.read(files) {
+    any school.read returned settings {
+      files.departures is not none or not settings.day.carries_over
+    }
   }
 
   // All that's printed is the report on what was read, so `report.write` can't be bypassed.

@@ -451,3 +451,20 @@ test "a departure before the morning opens stops the run, until it's corrected" 
     expect run_command(example_command).exit_code == 0
   })
 }
+
+test "a school that signs in once has to have departures.csv, even with no rows" with scenarios {
+  with_example(() => {
+    sessions = """
+      session,starts,roll_closes,ends,present,late,excused,unexcused,carry_over
+      morning,08:45,09:15,12:00,P,L,E,U,
+      afternoon,13:00,13:15,15:30,P,L,E,U,yes
+      """
+    write_file("school/sessions.csv", sessions)
+    stderr = "attendance: \"school/departures.csv\": no such file or folder\n"
+    expect run_command(example_command) == CommandResult { exit_code: 2, stderr }
+
+    write_file("school/departures.csv", "id,student,time\n")
+    run = run_command(example_command)
+    expect run.exit_code == 0 and run.stdout.contains("  afternoon  P  present: arrived at 10:20\n")
+  })
+}

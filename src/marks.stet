@@ -17,11 +17,20 @@ pub spec fn left_since(moves: Movements, arrival: Int, limit: Int) -> Bool {
   any departure in moves.departures { arrival <= departure <= limit }
 }
 
+// Whether this is a morning arrival that's the afternoon's too.
+spec fn carries(day: Day, moves: Movements, arrival: Int) -> Bool {
+  day.carries_over
+    and day.span.from <= arrival < day.morning.ends
+    and every later in moves.arrivals {
+      if day.morning.ends <= later < day.span.to { left_since(moves, arrival, later - 1) }
+    }
+}
+
 // Whether this is one of the session's arrivals, undone or not.
-pub spec fn belongs(day: Day, session: Session, arrival: Int) -> Bool {
+pub spec fn belongs(day: Day, session: Session, moves: Movements, arrival: Int) -> Bool {
   match session {
     :morning => day.span.from <= arrival < day.morning.ends
-    :afternoon => day.morning.ends <= arrival < day.span.to
+    :afternoon => day.morning.ends <= arrival < day.span.to or carries(day, moves, arrival)
   }
 }
 
@@ -29,20 +38,24 @@ pub spec fn belongs(day: Day, session: Session, arrival: Int) -> Bool {
 pub spec fn came_by(day: Day, session: Session, moves: Movements, limit: Int) -> Bool {
   starts = if session is :morning { day.morning.starts } else { day.afternoon.starts }
   any arrival in moves.arrivals {
-    belongs(day, session, arrival) and arrival <= limit and not left_since(moves, arrival, starts)
+    belongs(day, session, moves, arrival)
+      and arrival <= limit
+      and not left_since(moves, arrival, starts)
   }
 }
 
 // Whether the student had turned up for this session by `moment`, and hadn't left again.
 pub spec fn is_there(day: Day, session: Session, moves: Movements, moment: Int) -> Bool {
   any arrival in moves.arrivals {
-    belongs(day, session, arrival) and arrival <= moment and not left_since(moves, arrival, moment)
+    belongs(day, session, moves, arrival)
+      and arrival <= moment
+      and not left_since(moves, arrival, moment)
   }
 }
 
 // Whether the session has arrivals, and a departure undoes each of them.
 pub spec fn is_all_undone(day: Day, session: Session, moves: Movements) -> Bool {
-  (any arrival in moves.arrivals { belongs(day, session, arrival) })
+  (any arrival in moves.arrivals { belongs(day, session, moves, arrival) })
     and not came_by(day, session, moves, day.span.to)
 }
 
@@ -53,6 +66,26 @@ pub spec fn is_covered(excuses: [Period], moment: Int) -> Bool {
 fn last_by(times: [Time], limit: Int) -> Time? { times.filter(time => time <= limit).max() }
 
 fn first_after(times: [Time], limit: Int) -> Time? { times.filter(time => time > limit).min() }
+
+// Returns the session's arrivals, undone or not.
+fn session_arrivals(day: Day, session: Session, moves: Movements) -> List<Time> {
+  claim every arrival in result {
+    moves.arrivals.has(arrival) and belongs(day, session, moves, arrival)
+  }
+
+  claim every arrival in moves.arrivals {
+    if belongs(day, session, moves, arrival) { result.has(arrival) }
+  }
+
+  window = day.arrival_window(session)
+  arrivals = moves.arrivals.filter(arrival => window.has(arrival))
+  back = first_after(arrivals, day.morning.ends - 1) else return arrivals
+
+  // One who arrives in the afternoon had been out, so only a morning arrival that's followed by a
+  // departure before then can be trusted.
+  last_left = last_by(moves.departures, back - 1)
+  arrivals.filter(arrival => arrival >= back or (last_left is some(left) and arrival <= left))
+}
 
 spec fn is_in_school(moves: Movements, moment: Int) -> Bool {
   any arrival in moves.arrivals { arrival <= moment and not left_since(moves, arrival, moment) }
@@ -126,8 +159,7 @@ pub fn decide(day: Day, session: Session, moves: Movements, excuses: [Period]) -
   }
 
   hours = day.hours(session)
-  window = day.arrival_window(session)
-  arrivals = moves.arrivals.filter(arrival => window.has(arrival))
+  arrivals = session_arrivals(day, session, moves)
   last_left = last_by(moves.departures, hours.starts)
   arrived = if last_left is some(departure) {
     first_after(arrivals, departure)

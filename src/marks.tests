@@ -101,3 +101,32 @@ test "an absent student also misses the time from a departure until the next arr
   excuses = [period("08:30", "10:00"), period("10:30", "11:00")]
   expect decide(school_day(), :morning, movements(arrivals, [departure]), excuses).gap == gap
 }
+
+// The afternoon's mark and its deciding arrival, at a school that signs in once.
+fn carried(arrivals: [Str], departures: [Str] = []) -> (Mark, Time?) {
+  day = Day { ..school_day(), carries_over: true }
+  decision = decide(day, :afternoon, movements(arrivals, departures), [])
+  (decision.mark, decision.arrived)
+}
+
+test "any of the morning's arrivals carries, but not another day's" {
+  arrival = each("00:00", "08:38", "09:50", "11:59:59")
+  expect carried([arrival, "2027-01-07 08:30"]) == (:present, when(arrival))
+  expect carried(["2027-01-05 23:59:59"]) == (:unexcused, none)
+}
+
+test "a carried arrival is undone by a departure up to the afternoon's start" {
+  expect carried(["08:38"], [each("08:38", "10:00", "12:10", "13:00")]) == (:unexcused, none)
+  expect carried(["08:38"], [each("08:37:59", "13:00:01")]) == (:present, when("08:38"))
+  expect carried(["08:38", "11:00"], ["10:00"]) == (:present, when("11:00"))
+}
+
+test "an arrival doesn't carry if the next in the afternoon has no departure before it" {
+  expect carried(["08:38", "12:00"]) == (:present, when("12:00"))
+  expect carried(["08:38", "13:06"]) == (:late, when("13:06"))
+  expect carried(["08:38", "17:00"]) == (:unexcused, when("17:00"))
+  expect carried(["08:38", "14:00"], [each("08:00", "14:00", "14:30")])
+    == (:unexcused, when("14:00"))
+  expect carried(["08:38", "14:00", "15:00"], ["14:30"]) == (:unexcused, when("14:00"))
+  expect carried(["08:38", "14:00"], ["13:59:59"]) == (:present, when("08:38"))
+}

@@ -24,12 +24,12 @@ const as_of_hour = 20
 // The hour in the morning's opens column. At 0, no time is too early.
 type Opening = Int where 0 <= it <= 6
 
-fn sessions(opening: Opening?) -> Text {
+fn sessions(opening: Opening?, carries: Bool) -> Text {
   cell = if opening is some(hour) { "{hour}:00" } else { "" }
   """
-    session,opens,starts,roll_closes,ends,present,late,excused,unexcused
-    morning,{cell},06:00,08:00,11:00,P,L,E,U
-    afternoon,,13:00,15:00,18:00,p,l,e,u
+    session,opens,starts,roll_closes,ends,present,late,excused,unexcused,carry_over
+    morning,{cell},06:00,08:00,11:00,P,L,E,U,
+    afternoon,,13:00,15:00,18:00,p,l,e,u,{if carries { "yes" } else { "no" }}
     """
 }
 
@@ -54,10 +54,27 @@ fn corrected(entry: Entry) -> Span? {
   span
 }
 
-// These are the rows of `sessions`. An arrival from `opens` until `shuts` belongs to the session.
+// These are the rows of `sessions`, where `carried` is an afternoon that says yes. An arrival or a
+// departure from `opens` until `shuts` is listed under the session.
 table Half  | opens: Int | starts: Int | closes: Int | ends: Int | shuts: Int {
   morning   | 0          | 6           | 8           | 11        | 11
   afternoon | 11         | 13          | 15          | 18        | 24
+  carried   | 0          | 13          | 15          | 18        | 24
+}
+
+fn afternoon(carries: Bool) -> Half {
+  if carries { :carried } else { :afternoon }
+}
+
+// Whether the next thing after a morning arrival at this hour, other than more of them, is an
+// arrival in the afternoon.
+fn went_out_unrecorded(entries: [Entry], from: Int) -> Bool {
+  for hour in from..24 {
+    if hour >= Half.afternoon.opens and has_record_at(entries, :arrival, hour) { return true }
+    if has_record_at(entries, :departure, hour) { return false }
+  }
+
+  false
 }
 
 // The hours of the session's arrivals, whether they're undone or not.
@@ -65,6 +82,11 @@ fn session_arrivals(entries: [Entry], half: Half) -> List<Int> {
   List
     .filled_by(24, hour => hour)
     .filter(hour => half.opens <= hour < half.shuts and has_record_at(entries, :arrival, hour))
+    .filter(
+      hour => not (half is :carried
+        and hour < Half.morning.shuts
+        and went_out_unrecorded(entries, hour))
+    )
 }
 
 fn last_left(entries: [Entry], half: Half) -> Int? {
@@ -152,16 +174,16 @@ fn printed(sessions_text: Str, files: loading.Files, now_hour: Int = as_of_hour)
   report.write(school.read(sessions_text, date), loading.read(files), as_of, now)
 }
 
-test "the printed codes match the model" (entries: List<Entry>, seed: u64) {
+test "the printed codes match the model" (entries: List<Entry>, seed: u64, carries: Bool) {
   var expected = List<Text>()
   for pupil in Pupil.all {
     own = entries.filter(entry => entry.pupil == pupil)
     expected.push(pupil.name)
     expected.push("morning {model_code(own, :morning)}")
-    expected.push("afternoon {model_code(own, :afternoon).lower_ascii()}")
+    expected.push("afternoon {model_code(own, afternoon(carries)).lower_ascii()}")
   }
 
-  lines = printed(sessions(0), files_for(entries, seed)).text.lines()
+  lines = printed(sessions(0, carries), files_for(entries, seed)).text.lines()
   headings = lines[1..].filter(line => not line.is_empty() and not line.starts_with("    "))
   expect headings.map(line => line.words().list().first_items(2).join(" ")) == expected
 }
@@ -351,11 +373,17 @@ fn model_refusal(entries: [Entry], opens: Int) -> List<Text> {
 }
 
 // The opening time decides whether there's a report, and has no say in what the report holds.
-fn expect_model_report(entries: [Entry], seed: u64, opening: Opening?, now_hour: Int = as_of_hour) {
+fn expect_model_report(
+  entries: [Entry],
+  seed: u64,
+  opening: Opening?,
+  carries: Bool,
+  now_hour: Int = as_of_hour,
+) {
   files = files_for(entries, seed)
   problems = model_refusal(entries, opening else 3)
   if not problems.is_empty() {
-    expect printed(sessions(opening), files) fails BadFile { problems }
+    expect printed(sessions(opening, carries), files) fails BadFile { problems }
     return
   }
 
@@ -363,7 +391,10 @@ fn expect_model_report(entries: [Entry], seed: u64, opening: Opening?, now_hour:
   model.lines.push("Attendance for 2027-01-06, with the corrections in effect at 2027-01-06 20:00")
   for pupil in Pupil.all {
     model.lines.append(["", pupil.name])
-    for half in Half.all { model.add_session(pupil, half, files.corrections) }
+    for half in [Half.morning, afternoon(carries)] {
+      model.add_session(pupil, half, files.corrections)
+    }
+
     model.check_departures(pupil)
   }
 
@@ -377,21 +408,26 @@ fn expect_model_report(entries: [Entry], seed: u64, opening: Opening?, now_hour:
     )
   }
 
-  actual = printed(sessions(opening), files, now_hour)
+  actual = printed(sessions(opening, carries), files, now_hour)
   expect actual.text.lines().map(line => "{line}") == model.lines
   expect actual.warnings == model.warnings
 }
 
-test "the whole report and its warnings match the model" (entries: List<Entry>, seed: u64) {
-  expect_model_report(entries, seed, opening: 0)
+test "the whole report and its warnings match the model" (
+  entries: List<Entry>,
+  seed: u64,
+  carries: Bool,
+) {
+  expect_model_report(entries, seed, opening: 0, carries: carries)
 }
 
 test "just the times before the morning opens stop the run, as the model says" (
   entries: List<Entry>,
   seed: u64,
   opening: Opening?,
+  carries: Bool,
 ) {
-  expect_model_report(entries, seed, opening)
+  expect_model_report(entries, seed, opening, carries)
 }
 
 // These are on each side of the effective times, and of `as_of_hour`.
@@ -401,20 +437,19 @@ test "the clock changes only the warnings, as the model says" (
   entries: List<Entry>,
   seed: u64,
   now_hour: ClockHour,
+  carries: Bool,
 ) {
-  expect_model_report(entries, seed, opening: 0, now_hour: now_hour)
+  expect_model_report(entries, seed, opening: 0, carries: carries, now_hour: now_hour)
 }
 
 // Generated hours could miss the edge of a session, so this tries them all.
 test "a lone record at any hour is reported as the model says" {
-  opening = each<Opening?>(none, 0, 1, 6)
+  (opening, carries) = (each<Opening?>(none, 0, 1, 6), each(false, true))
   for from in -2..=25 {
-    span = Span { from, length: 1 }
-    expect_model_report([Entry { pupil: :ann, kind: :arrival, span, changes: [] }], 0, opening)
-    expect_model_report([Entry { pupil: :ann, kind: :departure, span, changes: [] }], 0, opening)
+    expect_model_report([entry_at(:arrival, from)], 0, opening, carries)
+    expect_model_report([entry_at(:departure, from)], 0, opening, carries)
     for length in 1..=14 {
-      excuse = Entry { pupil: :ann, kind: :excuse, span: Span { from, length }, changes: [] }
-      expect_model_report([excuse], 0, opening)
+      expect_model_report([entry_at(:excuse, from, length)], 0, opening, carries)
     }
   }
 }
@@ -426,7 +461,8 @@ fn entry_at(kind: Kind, from: Hour, length: Length = 1) -> Entry {
 // Generated entries seldom put several of one student's movements around the same edge.
 test "any two arrivals and two departures near a session's edges are reported as the model says" {
   set_time_limit(120s)
-  hours = each<List<Hour>>([5, 6, 7, 8, 9, 10, 11], [10, 11, 13, 14, 15, 16, 17, 18])
+  carries = each(false, true)
+  hours = each<List<Hour>>([5, 6, 7, 8, 9, 10, 11], [9, 10, 11, 13, 14, 15, 16, 17, 18])
   excuses = each<List<Entry>>([], [entry_at(:excuse, 6, 4), entry_at(:excuse, 13, 4)])
   var pairs = List<List<Hour>>()
   for at, first in hours {
@@ -438,7 +474,7 @@ test "any two arrivals and two departures near a session's edges are reported as
     for departures in pairs {
       moves = arrivals.map(hour => entry_at(:arrival, hour))
         + departures.map(hour => entry_at(:departure, hour))
-      expect_model_report(moves + excuses, 0, opening: 0)
+      expect_model_report(moves + excuses, 0, opening: 0, carries: carries)
     }
   }
 }

@@ -110,7 +110,7 @@ pub fn Student.decide(self, day: Day, session: Session, as_of: Time) -> Decision
 }
 
 spec fn time_falls_in(record: Record<Time>, day: Day, session: Session) -> Bool {
-  from = if session is :morning { day.span.from } else { day.morning.ends }
+  from = if session is :morning or day.carries_over { day.span.from } else { day.morning.ends }
   to = if session is :morning { day.morning.ends } else { day.span.to }
   from <= record.original < to or any correction in record.corrections {
     correction.value is some(moment) and from <= moment < to

@@ -59,6 +59,19 @@ fn read_opening(row: Row, starts: Time, date: Date) -> Time {
   opens
 }
 
+type Answer = yes | no
+
+fn read_carry_over(row: Row) -> Bool {
+  if row.optional("carry_over").is_empty() { return false }
+  row.parsed("carry_over", "yes or no", cell => Answer.from_name(cell.lower_ascii())) is :yes
+}
+
+fn refuse_value(row: Row, column: Str, session: Session) {
+  if not row.optional(column).is_empty() {
+    fail BadRow { message: "the {column} column has to be empty for the {session.name}" }
+  }
+}
+
 fn read_codes(row: Row) -> Codes {
   Codes {
     present: row.required("present"),
@@ -71,7 +84,7 @@ fn read_codes(row: Row) -> Codes {
 fn bad_file(message: Str) -> BadFile { BadFile { problems: ["{file}: {message}"] } }
 
 pub fn read(text: Str, date: Date) -> School {
-  var sessions = Map<Session, (Hours, Codes)>(), opening: Time? = none
+  var sessions = Map<Session, (Hours, Codes)>(), opening: Time? = none, carries_over = false
   sheet.each_row(file, text, columns, row => {
     session =
       row.parsed("session", "morning or afternoon", cell => Session.from_name(cell.lower_ascii()))
@@ -83,8 +96,10 @@ pub fn read(text: Str, date: Date) -> School {
     sessions[session] = (hours, read_codes(row))
     if session is :morning {
       opening = read_opening(row, hours.starts, date)
-    } else if not row.optional("opens").is_empty() {
-      fail BadRow { message: "the opens column has to be empty for the afternoon" }
+      refuse_value(row, "carry_over", session)
+    } else {
+      refuse_value(row, "opens", session)
+      carries_over = read_carry_over(row)
     }
   })
 
@@ -101,5 +116,9 @@ pub fn read(text: Str, date: Date) -> School {
     panic("every time is on this date, and the morning opens by its start")
   }
 
-  School { day: Day { span, opens, morning, afternoon }, morning_codes, afternoon_codes }
+  School {
+    day: Day { span, opens, morning, afternoon, carries_over },
+    morning_codes,
+    afternoon_codes,
+  }
 }

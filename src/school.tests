@@ -72,3 +72,23 @@ test "an opening time that's too late, isn't a time or is the afternoon's is ref
   )
   expect problem_after(sessions_csv, with_opens(morning, afternoon)) == "sessions.csv {problem}"
 }
+
+fn with_carry_over(morning: Str, afternoon: Str) -> Text {
+  with_opens(morning, afternoon).replace("opens", "carry_over")
+}
+
+test "arrivals carry over just if the afternoon's cell says yes" {
+  (cell, carries_over) =
+    each(("yes", true), (" YES ", true), ("no", false), ("No", false), ("", false))
+  expect read(with_carry_over("", cell), today()).day == Day { ..school_day(), carries_over }
+}
+
+test "any other word for carry_over, or any in the morning's cell, is refused" {
+  (morning, afternoon, problem) = each(
+    ("", "y", `line 3: carry_over is "y", but should be yes or no`),
+    ("yes", "yes", "line 2: the carry_over column has to be empty for the morning"),
+    ("no", "", "line 2: the carry_over column has to be empty for the morning"),
+  )
+  expect problem_after(sessions_csv, with_carry_over(morning, afternoon))
+    == "sessions.csv {problem}"
+}

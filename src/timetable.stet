@@ -8,7 +8,14 @@ pub data Hours { starts: Time, roll_closes: Time, ends: Time } where starts <= r
 pub fn Hours.period(self) -> Period { Period { from: @starts, to: @ends } }
 
 // `span` runs from midnight to midnight. Nobody can really come or go before the morning `opens`.
-pub data Day { span: Period, opens: Time, morning: Hours, afternoon: Hours }
+// If it `carries_over`, the morning's arrivals are the afternoon's too.
+pub data Day {
+  span: Period,
+  opens: Time,
+  morning: Hours,
+  afternoon: Hours,
+  carries_over: Bool = false,
+}
   where span.from <= opens <= morning.starts
     and morning.ends <= afternoon.starts
     and afternoon.ends <= span.to
@@ -25,6 +32,7 @@ pub fn Day.hours(self, session: Session) -> Hours {
 pub fn Day.arrival_window(self, session: Session) -> Period {
   match session {
     :morning => Period { from: @span.from, to: @morning.ends }
+    :afternoon if @carries_over => @span
     :afternoon => Period { from: @morning.ends, to: @span.to }
   }
 }
