@@ -468,3 +468,279 @@ test "a school that signs in once has to have departures.csv, even with no rows"
     expect run.exit_code == 0 and run.stdout.contains("  afternoon  P  present: arrived at 10:20\n")
   })
 }
+
+const pupils: [Str] = ["S1,Ada Novak", "S2,Ben Okafor", "S3,Chloe Tan", "S4,Dev Patel"]
+
+// A school's 2026-11-04, as the rows of each file. Its students are the first few `pupils`.
+data Folder {
+  carry_over: (Str, Str)? = none,  // the morning's cell and the afternoon's, if there's the column
+  students: Size = 1,
+  arrivals: List<Str> = ["A1,S1,2026-11-04 08:38"],
+  departures: List<Str>? = none,
+  excuses: List<Str> = [],
+  corrections: List<Str> = [],
+}
+
+fn write_rows(name: Str, heading: Str, rows: [Str]) {
+  write_file("day/{name}.csv", "{heading}\n{rows.join("\n")}\n")
+}
+
+fn Folder.code(self) -> CommandResult {
+  (column, morning, afternoon) = match @carry_over {
+    some((first, second)) => (",carry_over", ",{first}", ",{second}")
+    none => ("", "", "")
+  }
+
+  write_rows("sessions", "session,starts,roll_closes,ends,present,late,excused,unexcused{column}", [
+    "morning,08:45,09:15,12:00,P,L,E,U{morning}",
+    "afternoon,13:00,13:15,15:30,P,L,E,U{afternoon}",
+  ])
+  write_rows("students", "id,name", pupils[..@students])
+  write_rows("arrivals", "id,student,time", @arrivals)
+  if @departures is some(rows) { write_rows("departures", "id,student,time,note", rows) }
+  write_rows("excuses", "id,student,from,to", @excuses)
+  write_rows("corrections", "id,kind,record,effective,action,time,from,to", @corrections)
+  run_command("day --date 2026-11-04 --as-of '2026-11-04 16:00'")
+}
+
+test "a child who signs in once is present all day, unless they go home" with scenarios {
+  folder = Folder {
+    carry_over: ("", "yes"),
+    students: 3,
+    arrivals: ["A1,S1,2026-11-04 08:38", "A2,S2,2026-11-04 09:50", "A3,S3,2026-11-04 08:40"],
+    departures: ["D1,S3,2026-11-04 12:10,felt sick"],
+    excuses: ["E1,S3,2026-11-04 12:00,2026-11-04 15:30"],
+  }
+
+  stdout = """
+    Attendance for 2026-11-04, with the corrections in effect at 2026-11-04 16:00
+
+    S1 Ada Novak
+      morning    P  present: arrived at 08:38
+        arrival A1 at 08:38
+      afternoon  P  present: arrived at 08:38
+        arrival A1 at 08:38
+
+    S2 Ben Okafor
+      morning    U  unexcused absence: arrived at 09:50, after roll call closed at 09:15; no excuse from 08:45
+        arrival A2 at 09:50
+      afternoon  P  present: arrived at 09:50
+        arrival A2 at 09:50
+
+    S3 Chloe Tan
+      morning    P  present: arrived at 08:40
+        arrival A3 at 08:40
+      afternoon  E  excused absence: left at 12:10; all the time missed is excused
+        arrival A3 at 08:40
+        departure D1 at 12:10 (felt sick)
+        excuse E1 from 12:00 to 15:30
+
+    """
+  scenarios.run(main, autostart: false, () => { expect folder.code() == CommandResult { stdout } })
+}
+
+test "a carried arrival stands unless the child left by the start, or went out unrecorded"
+    with scenarios {
+  folder = Folder {
+    carry_over: ("", "yes"),
+    students: 4,
+    arrivals: [
+      "A1,S1,2026-11-04 08:38",
+      "A2,S2,2026-11-04 08:38",
+      "A3,S3,2026-11-04 08:38",
+      "A4,S4,2026-11-04 08:38",
+      "A5,S3,2026-11-04 13:06",
+      "A6,S4,2026-11-04 13:40",
+    ],
+    departures: ["D1,S1,2026-11-04 13:00,", "D2,S2,2026-11-04 13:01,", "D3,S3,2026-11-04 11:30,"],
+  }
+
+  stdout = """
+    Attendance for 2026-11-04, with the corrections in effect at 2026-11-04 16:00
+
+    S1 Ada Novak
+      morning    P  present: arrived at 08:38
+        arrival A1 at 08:38
+      afternoon  U  unexcused absence: left at 13:00; no excuse from 13:00
+        arrival A1 at 08:38
+        departure D1 at 13:00
+
+    S2 Ben Okafor
+      morning    P  present: arrived at 08:38
+        arrival A2 at 08:38
+      afternoon  P  present: arrived at 08:38
+        arrival A2 at 08:38
+        departure D2 at 13:01
+
+    S3 Chloe Tan
+      morning    P  present: arrived at 08:38
+        arrival A3 at 08:38
+        departure D3 at 11:30
+      afternoon  L  late: arrived at 13:06, after the start at 13:00
+        arrival A3 at 08:38
+        arrival A5 at 13:06
+        departure D3 at 11:30
+
+    S4 Dev Patel
+      morning    P  present: arrived at 08:38
+        arrival A4 at 08:38
+      afternoon  U  unexcused absence: arrived at 13:40, after roll call closed at 13:15; no excuse from 13:00
+        arrival A4 at 08:38
+        arrival A6 at 13:40
+
+    """
+  scenarios.run(main, autostart: false, () => { expect folder.code() == CommandResult { stdout } })
+}
+
+test "a child who signs in and leaves before lessons isn't present" with scenarios {
+  folder = Folder {
+    students: 2,
+    arrivals: [
+      "A1,S1,2026-11-04 08:20",
+      "A2,S1,2026-11-04 09:00",
+      "A3,S2,2026-11-04 08:40",
+      "A4,S2,2026-11-04 12:30",
+    ],
+    departures: ["D1,S1,2026-11-04 08:30,", "D2,S2,2026-11-04 09:00,", "D3,S2,2026-11-04 12:30,"],
+  }
+
+  stdout = """
+    Attendance for 2026-11-04, with the corrections in effect at 2026-11-04 16:00
+
+    S1 Ada Novak
+      morning    L  late: arrived at 09:00, after the start at 08:45
+        arrival A1 at 08:20
+        arrival A2 at 09:00
+        departure D1 at 08:30
+      afternoon  U  unexcused absence: no arrival; no excuse from 13:00
+
+    S2 Ben Okafor
+      morning    P  present: arrived at 08:40
+        arrival A3 at 08:40
+        departure D2 at 09:00
+      afternoon  U  unexcused absence: left at 12:30; no excuse from 13:00
+        arrival A4 at 12:30
+        departure D3 at 12:30
+
+    """
+  scenarios.run(main, autostart: false, () => { expect folder.code() == CommandResult { stdout } })
+}
+
+test "an absent child who leaves again needs an excuse for that time too" with scenarios {
+  folder = Folder {
+    carry_over: ("", "no"),
+    students: 2,
+    arrivals: [
+      "A1,S1,2026-11-04 09:50",
+      "A2,S1,2026-11-04 11:00",
+      "A3,S2,2026-11-04 09:50",
+      "A4,S2,2026-11-04 11:00",
+    ],
+    departures: ["D1,S1,2026-11-04 10:30,", "D2,S2,2026-11-04 10:30,"],
+    excuses: [
+      "E1,S1,2026-11-04 08:30,2026-11-04 10:00",
+      "E2,S2,2026-11-04 08:30,2026-11-04 10:00",
+      "E3,S2,2026-11-04 10:30,2026-11-04 11:00",
+    ],
+  }
+
+  stdout = """
+    Attendance for 2026-11-04, with the corrections in effect at 2026-11-04 16:00
+
+    S1 Ada Novak
+      morning    U  unexcused absence: arrived at 09:50, after roll call closed at 09:15; no excuse from 10:30
+        arrival A1 at 09:50
+        arrival A2 at 11:00
+        departure D1 at 10:30
+        excuse E1 from 08:30 to 10:00
+      afternoon  U  unexcused absence: no arrival; no excuse from 13:00
+
+    S2 Ben Okafor
+      morning    E  excused absence: arrived at 09:50, after roll call closed at 09:15; all the time missed is excused
+        arrival A3 at 09:50
+        arrival A4 at 11:00
+        departure D2 at 10:30
+        excuse E2 from 08:30 to 10:00
+        excuse E3 from 10:30 to 11:00
+      afternoon  U  unexcused absence: no arrival; no excuse from 13:00
+
+    """
+  scenarios.run(main, autostart: false, () => { expect folder.code() == CommandResult { stdout } })
+}
+
+test "departures are corrected like arrivals, and one with no arrival is warned of" with scenarios {
+  folder = Folder {
+    carry_over: ("", "yes"),
+    students: 3,
+    arrivals: ["A1,S1,2026-11-04 08:38", "A2,S2,2026-11-04 08:38"],
+    departures: ["D1,S1,2026-11-04 11:10,", "D2,S2,2026-11-04 12:10,", "D3,S3,2026-11-04 14:00,"],
+    corrections: [
+      "C1,departure,D1,2026-11-04 15:00,change,2026-11-04 14:10,,",
+      "C2,departure,D1,2026-11-04 14:00,cancel,,,",
+      "C3,departure,D2,2026-11-04 15:00,cancel,,,",
+    ],
+  }
+
+  stdout = """
+    Attendance for 2026-11-04, with the corrections in effect at 2026-11-04 16:00
+
+    S1 Ada Novak
+      morning    P  present: arrived at 08:38
+        arrival A1 at 08:38
+        departure D1 at 11:10, now at 14:10, outside this session
+          correction C1, effective 15:00: at 14:10 [applies]
+          correction C2, effective 14:00: cancel [overruled by C1]
+      afternoon  P  present: arrived at 08:38
+        arrival A1 at 08:38
+        departure D1 at 11:10, now at 14:10
+          correction C1, effective 15:00: at 14:10 [applies]
+          correction C2, effective 14:00: cancel [overruled by C1]
+
+    S2 Ben Okafor
+      morning    P  present: arrived at 08:38
+        arrival A2 at 08:38
+      afternoon  P  present: arrived at 08:38
+        arrival A2 at 08:38
+        departure D2 at 12:10, now canceled
+          correction C3, effective 15:00: cancel [applies]
+
+    S3 Chloe Tan
+      morning    U  unexcused absence: no arrival; no excuse from 08:45
+      afternoon  U  unexcused absence: no arrival; no excuse from 13:00
+        departure D3 at 14:00
+
+    """
+  stderr = "attendance: warning: departure D3 of student S3 at 14:00 has no arrival before it, "
+    + "so check it\n"
+  scenarios.run(main, autostart: false, () => {
+    expect folder.code() == CommandResult { stdout, stderr }
+  })
+}
+
+test "a departure typed 1:00 for one o'clock can't leave a child present" with scenarios {
+  folder = Folder { carry_over: ("", "yes"), departures: ["D1,S1,2026-11-04 1:00,"] }
+
+  stderr = too_early("departures.csv: departure D1 of student S1 is at 01:00")
+  scenarios.run(main, autostart: false, () => {
+    expect folder.code() == CommandResult { exit_code: 1, stderr }
+  })
+}
+
+test "a misnamed departures.csv can't mark present a child who went home" with scenarios {
+  folder = Folder { carry_over: ("", "yes") }
+
+  stderr = "attendance: \"day/departures.csv\": no such file or folder\n"
+  scenarios.run(main, autostart: false, () => {
+    expect folder.code() == CommandResult { exit_code: 2, stderr }
+  })
+}
+
+test "a carry_over in the morning's row stops the run" with scenarios {
+  folder = Folder { carry_over: ("yes", ""), departures: [] }
+
+  stderr =
+    "attendance: sessions.csv line 2: the carry_over column has to be empty for the morning\n"
+  scenarios.run(main, autostart: false, () => {
+    expect folder.code() == CommandResult { exit_code: 1, stderr }
+  })
+}
