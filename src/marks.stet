@@ -212,3 +212,65 @@ pub proof fn excuses_stay_in_their_sessions(
 
   claim decide(day, session, moves, after).mark == decide(day, session, moves, before).mark
 }
+
+// Whether the lists have the same times, of those that are in `window`.
+pub spec fn agree_in(window: Period, a: [Time], b: [Time]) -> Bool {
+  (every time in a {
+    if window.from <= time < window.to { b.has(time) }
+  })
+    and every time in b {
+      if window.from <= time < window.to { a.has(time) }
+    }
+}
+
+// Arrivals and departures outside a session's window have no say in any of its rules.
+pub proof fn only_the_window_counts(day: Day, session: Session, a: Movements, b: Movements) {
+  spec window = day.arrival_window(session)
+  spec hours = day.hours(session)
+
+  require agree_in(window, a.arrivals, b.arrivals), agree_in(window, a.departures, b.departures)
+
+  claim every limit: Int {
+    came_by(day, session, a, limit) == came_by(day, session, b, limit)
+  }
+
+  claim every moment in hours.starts..hours.ends {
+    is_there(day, session, a, moment) == is_there(day, session, b, moment)
+  }
+
+  claim is_all_undone(day, session, a) == is_all_undone(day, session, b)
+  claim if is_all_undone(day, session, a) { left_since(a, window.from, hours.starts) }
+
+  prove every arrival: Int {
+    every limit: Int {
+      if window.from <= arrival and limit < window.to {
+        left_since(a, arrival, limit) == left_since(b, arrival, limit)
+      }
+    }
+  }
+
+  prove every arrival: Int {
+    belongs(day, session, a, arrival) == belongs(day, session, b, arrival)
+  }
+}
+
+// With no departures and no carrying over, any arrival in a session's own hours counts from then
+// on.
+pub proof fn arrivals_alone_decide(day: Day, session: Session, moves: Movements, moment: Int) {
+  spec from = if session is :morning { day.span.from } else { day.morning.ends }
+  spec to = if session is :morning { day.morning.ends } else { day.span.to }
+  spec has_come = any arrival in moves.arrivals { from <= arrival < to and arrival <= moment }
+
+  require moves.departures.is_empty(), not day.carries_over
+
+  claim came_by(day, session, moves, moment) == has_come
+  claim is_there(day, session, moves, moment) == has_come
+  claim not is_all_undone(day, session, moves)
+}
+
+// At a school that signs in once, a child who does just that is never absent in the afternoon.
+pub proof fn signing_in_once_is_enough(day: Day, arrival: Time, excuses: [Period]) {
+  require day.carries_over, day.span.from <= arrival < day.morning.ends
+
+  claim decide(day, :afternoon, Movements { arrivals: [arrival] }, excuses).mark is :present
+}

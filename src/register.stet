@@ -159,16 +159,7 @@ pub proof fn listed_records_explain_the_mark(
   // Both have the same movements and the same cover, at every moment that the session looks at.
   listed = student.in_session(day, session)
   hours = day.hours(session)
-  prove every limit: Int {
-    came_by(day, session, listed.movements(as_of), limit)
-      == came_by(day, session, student.movements(as_of), limit)
-  }
-
-  prove every moment in hours.starts..hours.ends {
-    is_there(day, session, listed.movements(as_of), moment)
-      == is_there(day, session, student.movements(as_of), moment)
-  }
-
+  marks.only_the_window_counts(day, session, listed.movements(as_of), student.movements(as_of))
   prove every moment in hours.starts..hours.ends {
     is_covered(listed, as_of, moment) == is_covered(student, as_of, moment)
   }
