@@ -240,18 +240,6 @@ pub proof fn only_the_window_counts(day: Day, session: Session, a: Movements, b:
 
   claim is_all_undone(day, session, a) == is_all_undone(day, session, b)
   claim if is_all_undone(day, session, a) { left_since(a, window.from, hours.starts) }
-
-  prove every arrival: Int {
-    every limit: Int {
-      if window.from <= arrival and limit < window.to {
-        left_since(a, arrival, limit) == left_since(b, arrival, limit)
-      }
-    }
-  }
-
-  prove every arrival: Int {
-    belongs(day, session, a, arrival) == belongs(day, session, b, arrival)
-  }
 }
 
 // With no departures and no carrying over, any arrival in a session's own hours counts from then

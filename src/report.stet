@@ -237,9 +237,7 @@ fn early_problems(
 
   date = wall_clock.date_of(day.span.from)
   var problems = List<Text>()
-  for at, record in times {
-    invariant problems.is_empty() == not has_early(times[..at], day, as_of)
-
+  for record in times {
     moment = record.current(as_of) else continue
     if not day.span.from <= moment < day.opens { continue }
     (file, verb) = if record.winner(as_of) is none {
@@ -264,9 +262,7 @@ fn refuse_early_times(day: Day, students: [Student], as_of: Time) {
   claim succeeds == every student in students { not is_early(student, day, as_of) }
 
   var problems = List<Text>()
-  for at, student in students {
-    invariant problems.is_empty() == every done in students[..at] { not is_early(done, day, as_of) }
-
+  for student in students {
     problems.append(
       early_problems("arrival", loading.arrivals_file, student.id, student.arrivals, day, as_of)
     )
