@@ -1,5 +1,6 @@
 #!/bin/sh
 # Codes the last day of a year's files for a school of 5,000: about two million arrivals.
+# Then codes it again with a million departures, and with arrivals carried over.
 set -eu
 
 mkdir school
@@ -33,3 +34,18 @@ for code in P L E U; do
   test "$(grep -c "^  morning    $code " ../out)" = 1250
 done
 test "$(grep -c '^  afternoon  P ' ../out)" = 5000
+
+# Half of them go out for lunch before 12:50, and the others go home just after that.
+awk -F, 'NR == 1 { print; next }
+  /^M/ { print "D" $1 "," $2 "," substr($3, 1, 11) (NR % 4 ? "12:10" : "12:55") }' \
+  arrivals.csv > departures.csv
+sed '1s/$/,carry_over/; 2s/$/,/; 3s/$/,yes/' sessions.csv > carried
+mv carried sessions.csv
+
+"$PROGRAM" . --date 2026-10-20 --as-of '2026-10-20 16:00' > ../out
+for code in P L E U; do
+  test "$(grep -c "^  morning    $code " ../out)" = 1250
+done
+test "$(grep -c '^  afternoon  P  present: arrived at 12:50' ../out)" = 2500
+test "$(grep -c '^  afternoon  [EU] .* left at 12:55' ../out)" = 2500
+test "$(grep -c '^    departure ' ../out)" = 5000
