@@ -1,12 +1,12 @@
 # Attendance Session Coder
 
 Gives each student one attendance code for the morning and one for the afternoon, from arrivals,
-excuses and corrections, and prints the records behind each code. It changes no file.
+departures, excuses and corrections, and prints the records behind each code. It changes no file.
 
-**Each session needs its own arrival.** A morning arrival doesn't carry over, so a student with no
-second one is absent in the afternoon. If your school has no lunch break, give as the morning's
-`ends` the time from which arrivals count for the afternoon. With an afternoon that starts at 13:00,
-that might be 12:45, so that a child who arrives at 12:58 is present for it.
+**Each session needs its own arrival,** unless you turn on [signing in once](#signing-in-once). So
+a child with no second one is absent in the afternoon. If your school has no lunch break, give as
+the morning's `ends` the time from which arrivals count for the afternoon. With an afternoon that
+starts at 13:00, that might be 12:45, so that a child who arrives at 12:58 is present for it.
 
     stet build
     tmp/main example --date 2027-01-06 --as-of "2027-01-06 16:00"
@@ -23,51 +23,78 @@ Part of what that prints:
 judged to be in effect, and defaults to now. So at the end of a school day, just name the folder.
 
 It exits with 0 when it has printed the codes, 1 for a mistake in a file (named with its line) or an
-arrival before the morning opens (named by its id), 2 for a wrong option or a file that can't be
-read, and 3 if the output couldn't be written.
+arrival or departure before the morning opens (named by its id), 2 for a wrong option or a file that
+can't be read, and 3 if the output couldn't be written.
 
 ## The files
 
 The folder holds five CSV files in UTF-8. Copy example/ to start. All five have to be there, with
 their first line of column names, even if they have no rows. They may hold records for other days.
+To record who went home, add a sixth, departures.csv.
 
 | File | Columns |
 |-|-|
-| sessions.csv | `session` (a `morning` row and an `afternoon` row), its times `starts`, `roll_closes` and `ends`, and its codes `present`, `late`, `excused` and `unexcused`. It may also have `opens` |
+| sessions.csv | `session` (a `morning` row and an `afternoon` row), its times `starts`, `roll_closes` and `ends`, and its codes `present`, `late`, `excused` and `unexcused`. It may also have `opens` and `carry_over` |
 | students.csv | `id`, `name` |
 | arrivals.csv | `id`, `student`, `time` |
+| departures.csv | `id`, `student`, `time` |
 | excuses.csv | `id`, `student`, `from`, `to` |
-| corrections.csv | `id`, `kind` (`arrival` or `excuse`), `record` (its id), `effective`, `action` (`change` or `cancel`), `time`, `from`, `to` |
+| corrections.csv | `id`, `kind` (`arrival`, `departure` or `excuse`), `record` (its id), `effective`, `action` (`change` or `cancel`), `time`, `from`, `to` |
 
 - Times are the school's own, written `08:45` in sessions.csv and `2027-01-06 08:45` elsewhere.
   Use the 24-hour clock: `1:05` is at night. Seconds are optional. A date alone means the start of
   that day in `from` and `effective`, and its end in `to`.
 - `opens` is the morning's opening time, at or before its start. Leave the afternoon's cell empty.
   Without one, the morning opens three hours before it starts, but not before midnight.
-- A `change` fills in `time` for an arrival, or both `from` and `to` for an excuse. For a record
-  that names the wrong student, cancel it and add a new one.
+- A `change` fills in `time` for an arrival or a departure, or both `from` and `to` for an excuse.
+  For a record that names the wrong student, cancel it and add a new one.
 - A row that repeats the column names, in any letter case, is a mistake. So when you paste in a
   second list, leave out its heading.
-- Arrivals, excuses and corrections may have a `note` column, which is printed. Other columns, such
-  as when a row was typed in, are ignored.
+- Arrivals, departures, excuses and corrections may have a `note` column, which is printed. Other
+  columns, such as when a row was typed in, are ignored.
 
 ## How a code is chosen
 
 1. **Corrections.** Of a record's corrections whose effective time has come, the one with the latest
    effective time wins. In a tie the highest id wins (C10 beats C9), with a warning if they disagree.
-2. **Arrivals.** Each session needs its own arrival. One before the morning ends belongs to the
-   morning, and any later that day to the afternoon. The first decides: *present* up to and
-   including the start, *late* up to and including the close of roll call, and otherwise absent.
-3. **Excuses.** An absence is *excused* if excuses cover all the time that was missed, from the
-   session's start until the student arrived, or else until its end. Otherwise it's *unexcused*. So
-   with an excuse until 10:30, arriving at 10:20 is excused, and arriving at 11:00 or never is not.
+2. **Arrivals.** One before the morning ends belongs to the morning, and any later that day to the
+   afternoon. The session's first that isn't undone decides: *present* up to and including the
+   start, *late* up to and including the close of roll call, and otherwise absent.
+3. **Departures.** One at or before a session's start undoes the student's earlier arrivals, for
+   that session. If that leaves none of its arrivals, the reason says `left at 12:10`. A student
+   who's present or late, and leaves after the start, keeps that code. At the same moment, an
+   arrival comes before a departure.
+4. **Excuses.** An absence is *excused* if excuses cover all the time that was missed. That's from
+   the session's start until the deciding arrival, and from each departure after that until the next
+   arrival, but never past the session's end. Otherwise it's *unexcused*. So with an excuse until
+   10:30, arriving at 10:20 is excused, and arriving at 11:00 or never is not.
+
+A departure with no arrival of that student before it that day gets a warning on standard error. The
+exit code stays 0.
+
+## Signing in once
+
+If children sign in once a day, add a `carry_over` column to sessions.csv. Put `yes` in the
+afternoon's cell, and leave the morning's empty. With `no` or nothing, the afternoon needs its own
+arrival. With `yes`:
+
+- The morning's arrivals are the afternoon's too, even one that came after roll call closed. That
+  student stays absent for the morning, and is present for the afternoon.
+- A morning arrival doesn't carry if the student arrives in the afternoon with no departure between
+  the two. They must have gone out unrecorded, so the afternoon's own arrivals decide. That includes
+  an arrival after school, so sign a child out before signing them in again for an evening club.
+- departures.csv has to be there, even with no rows, or the run exits with 2.
+- The afternoon lists all of the day's arrivals and departures.
+
+**A child who leaves without signing out is present for the afternoon.** Nothing in the files can
+show that they went.
 
 ## Mistyped times
 
-If an arrival on the day being coded is before the morning opens, as `1:05` typed for five past one
-is, no codes are printed, and each such arrival is named. Mend its row, or add a correction that
-changes or cancels it: an arrival is judged as it stands after the corrections in effect at
-`--as-of`. One exactly at the opening time is fine, and so is an early one on another day.
+If an arrival or a departure on the day being coded is before the morning opens, as `1:05` typed for
+five past one is, no codes are printed, and each one is named. Mend its row, or add a correction
+that changes or cancels it: it's judged as it stands after the corrections in effect at `--as-of`.
+One exactly at the opening time is fine, and so is an early one on another day.
 
 **A mistyped time that falls after the opening time can't be noticed.** If the morning opens at
 05:45, then `6:10` typed for ten past six in the evening counts as present in the morning. So set
@@ -81,22 +108,29 @@ The exit code stays 0.
 
 Proved, for any records once they've been read:
 
-- Each session is marked just as rules 2 and 3 say, from the student's corrected records. So a
-  student who turns up after roll call closes stays absent, and one who turns up by then doesn't.
-- An arrival after the morning has ended never changes the morning's mark.
+- Each session is marked just as rules 2 to 4 and "Signing in once" say, from the student's
+  corrected records. So a student who turns up after roll call closes stays absent, and one who
+  turns up by then doesn't, unless a departure undoes that arrival, or it's a morning one that
+  doesn't carry.
+- Nobody is present or late if they left by the start, and weren't back by the close of roll call.
+- With `yes`, a child whose one arrival is in the morning, with no departure, is present for the
+  afternoon. With no departures and no `yes`, every arrival counts for its own session, and only
+  for that.
+- No arrival or departure from the morning's end onward changes the morning's mark.
 - An excuse that lies outside a session never changes that session's mark.
 - The correction that's used is in effect, none in effect has a later effective time, and none that
   ties with it has a higher id. The order in which corrections are listed makes no difference, given
   that their ids differ.
-- The arrival in a mark's reason is the session's first, and the moment for "no excuse from" is the
-  first that the student missed with no excuse.
+- The arrival in a mark's reason is the session's first that isn't undone. There's a departure for
+  "left at" just when the session has arrivals and all are undone, and it's the last by the start.
+  The moment for "no excuse from" is the first that the student missed with no excuse.
 - The records that are chosen for a session are just those that fall in it, as first written or
   under any correction. Those alone give the same mark, for the same reason.
-- A report is made just when no arrival, as corrected, is on the day and before the opening time.
-  Working out that time from sessions.csv is only tested, and so is each early arrival's message.
+- A report is made just when no arrival or departure, as corrected, is on the day and before the
+  opening time. Working out that time from sessions.csv is only tested, and so is each message.
 - Each correction's outcome (applies, not in effect yet, overruled, lost a tie, or same as the
   winner) is right, and one that lost names the winner.
-- Listing a record, whether an arrival or an excuse, adds a warning for each correction that ties
+- Listing a record, of any of the three kinds, adds a warning for each correction that ties
   with the winner and disagrees. That the warning then reaches standard error is only tested.
 
 Proved of the command:
@@ -105,18 +139,21 @@ Proved of the command:
   printed if no file failed. Which rows are refused is only tested, and so is finding every row,
   such as one between two stray quotes.
 - The only codes that it prints are those of a report on the records that it read. So it prints
-  none while an arrival is before the opening time.
+  none while an arrival or a departure is before the opening time.
+- With `yes`, the records are never read without departures. Reading the `yes` is only tested, and
+  so is noticing departures.csv when it's optional.
 - Apart from `--help`, it only exits with 0 if it has printed the whole report.
 
 The proofs stop at the marks, times, records and outcomes that the report is made from. Turning those
 into text is only tested: that each student has both lines, the school's codes, the wording of times
-and reasons, and that each chosen record gets its line. So are the other three warnings, the options,
+and reasons, and that each chosen record gets its line. So are the other four warnings, the options,
 reading the files and times, and handing each record to its student.
 
 The tests compare the whole report and its warnings with a separate model, on generated files in
 whole hours. They also check that every generated row is read back, add stray quotes, spaces,
 empty rows and pasted headings, damage the example's files, and run a year's files for 5,000
-students (two million arrivals, which take about 2 seconds and 700 MB).
+students (two million arrivals, which take about 2 seconds and 700 MB, or 3 seconds and 900 MB with
+a million departures).
 
-Checked as it runs: five internal assumptions, such as that a record's student was already found.
+Checked as it runs: six internal assumptions, such as that a record's student was already found.
 The program stops if one is ever false.

@@ -16,6 +16,10 @@ import ./sheet { BadFile }
 import ./wall_clock { Time }
 
 // Gives each student an attendance code for the morning and one for the afternoon.
+//
+// To record who went home, add departures.csv to the folder, with the columns id, student and time.
+// If children sign in once a day, put yes in the afternoon's carry_over column of sessions.csv.
+// Then departures.csv has to be there, and a child who leaves without signing out stays present.
 data Options {
   // holds sessions.csv, students.csv, arrivals.csv, excuses.csv and corrections.csv
   folder: cli.File,

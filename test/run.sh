@@ -53,3 +53,5 @@ expect_text err 'no such file or folder'
 
 expect_exit 0 "$PROGRAM" --help
 expect_text out usage
+expect_text out departures.csv
+expect_text out carry_over
