@@ -1,17 +1,17 @@
 # Notes
 
 ## Open questions
-- With `carry_over` set to `yes`, should an arrival after the afternoon has ended stop the morning's
-  from carrying? For now it does, since any arrival from the morning's end until midnight is the
-  afternoon's. So a child who signs in at 08:38, never signs out, and signs in again for a club at
-  17:00 is absent for the afternoon. A departure between the two, even at 15:30, mends that.
+- What should a grace that runs past the close of roll call do? The ticket for grace makes anyone
+  within it present, but SPEC.md keeps absent anyone who turns up after the close. For now the close
+  wins (rule 2), and the row is accepted. So with a start at 13:00, a close at 13:15 and a grace of
+  20, 13:15 is present, 13:16 is absent, and nobody is late. Should such a row be refused instead?
 
 ## Rules that must always hold
 1. Every student gets one code for the morning and one for the afternoon, each printed with the
    records behind it.
-2. A student who turns up after roll call closes stays absent for that session, and one who turns
-   up by then is never marked absent. The one exception is rule 8. A morning arrival is only
-   turning up for the afternoon if it carries (rule 9).
+2. A student who turns up after roll call closes stays absent for that session, whatever its grace,
+   and one who turns up by then is never marked absent. The one exception is rule 8. A morning
+   arrival is only turning up for the afternoon if it carries (rule 9).
 3. No arrival or departure from the morning's end onward changes the morning's code.
 4. Of the corrections to a record that are in effect, the one with the latest effective time wins,
    whenever it was typed in.
@@ -23,14 +23,19 @@
 8. Nobody is present or late for a session if they left by its start and weren't back by the close
    of roll call.
 9. A morning arrival only carries to the afternoon if `carry_over` is `yes`, and not if the student
-   arrives in the afternoon with no departure between the two. With `yes`, no codes are printed
-   without departures.csv.
+   arrives in the afternoon, before its end, with no departure between the two. With `yes`, no codes
+   are printed without departures.csv.
 10. An absence is only excused if all the time missed is, including the time after a departure.
+11. No arrival or departure from the afternoon's end onward changes any code.
+12. A session's grace only turns its own late marks into present ones. It never changes the other
+    session's code, and departures, the time missed and the default opening time are still reckoned
+    from the start.
 
 ## Other rules that a user would notice
 - An excuse doesn't change a late or present mark. It's still listed beside it.
 - Excuses that touch or overlap add up. One that ends at 10:30 covers an arrival at exactly 10:30.
-- Seconds count: with a start at 08:45, an arrival at 08:45:01 is late. Fractions are refused.
+- Seconds count: with a start at 08:45 and no grace, 08:45:01 is late. Fractions are refused.
+- A grace may have leading zeros, as in `05`.
 - Roll call closes at or after its session's start, and before its end. Sessions can't overlap.
 - Times have no zone, so the hour that repeats when clocks go back can't be told apart.
 - A correction replaces the record's whole value, and a later one can undo a cancellation. A
