@@ -81,8 +81,9 @@ arrival. With `yes`:
 - The morning's arrivals are the afternoon's too, even one that came after roll call closed. That
   student stays absent for the morning, and is present for the afternoon.
 - A morning arrival doesn't carry if the student arrives in the afternoon with no departure between
-  the two. They must have gone out unrecorded, so the afternoon's own arrivals decide. That includes
-  an arrival after school, so sign a child out before signing them in again for an evening club.
+  the two. They must have gone out unrecorded, so the afternoon's own arrivals decide.
+- An arrival at or after the afternoon's end doesn't stop the carrying. So a child who signs in at
+  08:38, never signs out, and signs in for a club at 17:00 is present for the afternoon.
 - departures.csv has to be there, even with no rows, or the run exits with 2.
 - The afternoon lists all of the day's arrivals and departures.
 

@@ -469,7 +469,9 @@ test "a school that signs in once has to have departures.csv, even with no rows"
   })
 }
 
-const pupils: [Str] = ["S1,Ada Novak", "S2,Ben Okafor", "S3,Chloe Tan", "S4,Dev Patel"]
+const pupils: [Str] = [
+  "S1,Ada Novak", "S2,Ben Okafor", "S3,Chloe Tan", "S4,Dev Patel", "S5,Eve Ward",
+]
 
 // A school's 2026-11-04, as the rows of each file. Its students are the first few `pupils`.
 data Folder {
@@ -479,6 +481,7 @@ data Folder {
   departures: List<Str>? = none,
   excuses: List<Str> = [],
   corrections: List<Str> = [],
+  as_of: Str = "16:00",
 }
 
 fn write_rows(name: Str, heading: Str, rows: [Str]) {
@@ -500,7 +503,7 @@ fn Folder.code(self) -> CommandResult {
   if @departures is some(rows) { write_rows("departures", "id,student,time,note", rows) }
   write_rows("excuses", "id,student,from,to", @excuses)
   write_rows("corrections", "id,kind,record,effective,action,time,from,to", @corrections)
-  run_command("day --date 2026-11-04 --as-of '2026-11-04 16:00'")
+  run_command("day --date 2026-11-04 --as-of '2026-11-04 {@as_of}'")
 }
 
 test "a child who signs in once is present all day, unless they go home" with scenarios {
@@ -743,4 +746,64 @@ test "a carry_over in the morning's row stops the run" with scenarios {
   scenarios.run(main, autostart: false, () => {
     expect folder.code() == CommandResult { exit_code: 1, stderr }
   })
+}
+
+test "a child who stays on for a club is present for the afternoon" with scenarios {
+  folder = Folder {
+    carry_over: ("", "yes"),
+    students: 5,
+    arrivals: [
+      "A1,S1,2026-11-04 08:38",
+      "A2,S2,2026-11-04 08:39",
+      "A3,S3,2026-11-04 08:40",
+      "A4,S4,2026-11-04 08:41",
+      "A5,S1,2026-11-04 17:00",
+      "A6,S2,2026-11-04 15:30",
+      "A7,S3,2026-11-04 15:29:59",
+      "A8,S4,2026-11-04 17:00",
+      "A9,S5,2026-11-04 17:00",
+    ],
+    departures: ["D1,S4,2026-11-04 12:10,"],
+    as_of: "18:00",
+  }
+
+  stdout = """
+    Attendance for 2026-11-04, with the corrections in effect at 2026-11-04 18:00
+
+    S1 Ada Novak
+      morning    P  present: arrived at 08:38
+        arrival A1 at 08:38
+      afternoon  P  present: arrived at 08:38
+        arrival A1 at 08:38
+        arrival A5 at 17:00
+
+    S2 Ben Okafor
+      morning    P  present: arrived at 08:39
+        arrival A2 at 08:39
+      afternoon  P  present: arrived at 08:39
+        arrival A2 at 08:39
+        arrival A6 at 15:30
+
+    S3 Chloe Tan
+      morning    P  present: arrived at 08:40
+        arrival A3 at 08:40
+      afternoon  U  unexcused absence: arrived at 15:29:59, after roll call closed at 13:15; no excuse from 13:00
+        arrival A3 at 08:40
+        arrival A7 at 15:29:59
+
+    S4 Dev Patel
+      morning    P  present: arrived at 08:41
+        arrival A4 at 08:41
+      afternoon  U  unexcused absence: arrived at 17:00, after roll call closed at 13:15; no excuse from 13:00
+        arrival A4 at 08:41
+        arrival A8 at 17:00
+        departure D1 at 12:10
+
+    S5 Eve Ward
+      morning    U  unexcused absence: no arrival; no excuse from 08:45
+      afternoon  U  unexcused absence: arrived at 17:00, after roll call closed at 13:15; no excuse from 13:00
+        arrival A9 at 17:00
+
+    """
+  scenarios.run(main, autostart: false, () => { expect folder.code() == CommandResult { stdout } })
 }

@@ -22,7 +22,7 @@ spec fn carries(day: Day, moves: Movements, arrival: Int) -> Bool {
   day.carries_over
     and day.span.from <= arrival < day.morning.ends
     and every later in moves.arrivals {
-      if day.morning.ends <= later < day.span.to { left_since(moves, arrival, later - 1) }
+      if day.morning.ends <= later < day.afternoon.ends { left_since(moves, arrival, later - 1) }
     }
 }
 
@@ -80,6 +80,9 @@ fn session_arrivals(day: Day, session: Session, moves: Movements) -> List<Time> 
   window = day.arrival_window(session)
   arrivals = moves.arrivals.filter(arrival => window.has(arrival))
   back = first_after(arrivals, day.morning.ends - 1) else return arrivals
+
+  // Signing in for an evening club says nothing about where the student was in the afternoon.
+  if back >= day.afternoon.ends { return arrivals }
 
   // One who arrives in the afternoon had been out, so only a morning arrival that's followed by a
   // departure before then can be trusted.

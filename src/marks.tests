@@ -124,9 +124,21 @@ test "a carried arrival is undone by a departure up to the afternoon's start" {
 test "an arrival doesn't carry if the next in the afternoon has no departure before it" {
   expect carried(["08:38", "12:00"]) == (:present, when("12:00"))
   expect carried(["08:38", "13:06"]) == (:late, when("13:06"))
-  expect carried(["08:38", "17:00"]) == (:unexcused, when("17:00"))
+  expect carried(["08:38", "15:29:59"]) == (:unexcused, when("15:29:59"))
   expect carried(["08:38", "14:00"], [each("08:00", "14:00", "14:30")])
     == (:unexcused, when("14:00"))
   expect carried(["08:38", "14:00", "15:00"], ["14:30"]) == (:unexcused, when("14:00"))
   expect carried(["08:38", "14:00"], ["13:59:59"]) == (:present, when("08:38"))
+}
+
+test "an arrival from the afternoon's end on doesn't stop the morning's from carrying" {
+  club = each("15:30", "17:00", "23:59:59")
+  expect carried(["08:38", club]) == (:present, when("08:38"))
+  expect carried([club, "11:00", "08:38"], ["10:00"]) == (:present, when("11:00"))
+}
+
+test "an evening club doesn't mend an afternoon's absence" {
+  expect carried(["08:38", "17:00", "14:00"]) == (:unexcused, when("14:00"))
+  expect carried(["08:38", "17:00"], ["12:10"]) == (:unexcused, when("17:00"))
+  expect carried(["17:00"]) == (:unexcused, when("17:00"))
 }

@@ -67,9 +67,9 @@ fn afternoon(carries: Bool) -> Half {
 }
 
 // Whether the next thing after a morning arrival at this hour, other than more of them, is an
-// arrival in the afternoon.
+// arrival in the afternoon, before it ends.
 fn went_out_unrecorded(entries: [Entry], from: Int) -> Bool {
-  for hour in from..24 {
+  for hour in from..Half.afternoon.ends {
     if hour >= Half.afternoon.opens and has_record_at(entries, :arrival, hour) { return true }
     if has_record_at(entries, :departure, hour) { return false }
   }
