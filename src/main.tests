@@ -476,6 +476,8 @@ const pupils: [Str] = [
 // A school's 2026-11-04, as the rows of each file. Its students are the first few `pupils`.
 data Folder {
   carry_over: (Str, Str)? = none,  // the morning's cell and the afternoon's, if there's the column
+  grace: (Str, Str)? = none,       // likewise
+  morning_closes: Str = "09:15",
   students: Size = 1,
   arrivals: List<Str> = ["A1,S1,2026-11-04 08:38"],
   departures: List<Str>? = none,
@@ -489,15 +491,17 @@ fn write_rows(name: Str, heading: Str, rows: [Str]) {
 }
 
 fn Folder.code(self) -> CommandResult {
-  (column, morning, afternoon) = match @carry_over {
-    some((first, second)) => (",carry_over", ",{first}", ",{second}")
-    none => ("", "", "")
+  var heading = "session,starts,roll_closes,ends,present,late,excused,unexcused"
+  var morning = "morning,08:45,{@morning_closes},12:00,P,L,E,U"
+  var afternoon = "afternoon,13:00,13:15,15:30,P,L,E,U"
+  for (column, cells) in [("carry_over", @carry_over), ("grace", @grace)] {
+    (first, second) = cells else continue
+    heading.add(",{column}")
+    morning.add(",{first}")
+    afternoon.add(",{second}")
   }
 
-  write_rows("sessions", "session,starts,roll_closes,ends,present,late,excused,unexcused{column}", [
-    "morning,08:45,09:15,12:00,P,L,E,U{morning}",
-    "afternoon,13:00,13:15,15:30,P,L,E,U{afternoon}",
-  ])
+  write_rows("sessions", heading, [morning, afternoon])
   write_rows("students", "id,name", pupils[..@students])
   write_rows("arrivals", "id,student,time", @arrivals)
   if @departures is some(rows) { write_rows("departures", "id,student,time,note", rows) }
@@ -806,4 +810,17 @@ test "a child who stays on for a club is present for the afternoon" with scenari
 
     """
   scenarios.run(main, autostart: false, () => { expect folder.code() == CommandResult { stdout } })
+}
+
+test "a grace that's a time, is negative or is over an hour stops the run" with scenarios {
+  (folder, line, cell) = each(
+    (Folder { grace: ("08:50", "0") }, 2, "08:50"),
+    (Folder { grace: ("0", "-5") }, 3, "-5"),
+    (Folder { grace: ("61", ""), morning_closes: "10:00" }, 2, "61"),
+  )
+  stderr = "attendance: sessions.csv line {line}: grace is \"{cell}\", "
+    + "but should be a whole number of minutes from 0 to 60\n"
+  scenarios.run(main, autostart: false, () => {
+    expect folder.code() == CommandResult { exit_code: 1, stderr }
+  })
 }

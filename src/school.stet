@@ -2,7 +2,7 @@
 import time { Date }
 import ./marks { Mark }
 import ./sheet { BadFile, BadRow, Row }
-import ./timetable { Day, Hours, Session }
+import ./timetable { Day, GraceMinutes, Hours, Session }
 import ./wall_clock { Time }
 
 pub const file = "sessions.csv"
@@ -34,6 +34,13 @@ fn read_time(row: Row, column: Str, date: Date) -> Time {
   wall_clock.at(date, clock)
 }
 
+fn read_grace(row: Row) -> GraceMinutes {
+  if row.optional("grace").is_empty() { return 0 }
+  row.parsed("grace", "a whole number of minutes from 0 to 60", cell => {
+    GraceMinutes.of(try cell.parse_digits(10))
+  })
+}
+
 fn read_hours(row: Row, date: Date) -> Hours {
   starts = read_time(row, "starts", date)
   roll_closes = read_time(row, "roll_closes", date)
@@ -46,7 +53,7 @@ fn read_hours(row: Row, date: Date) -> Hours {
     fail BadRow { message: "roll call has to close before the session ends" }
   }
 
-  Hours { starts, roll_closes, ends }
+  Hours { starts, roll_closes, ends, grace_minutes: read_grace(row) }
 }
 
 fn read_opening(row: Row, starts: Time, date: Date) -> Time {

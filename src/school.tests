@@ -92,3 +92,37 @@ test "any other word for carry_over, or any in the morning's cell, is refused" {
   expect problem_after(sessions_csv, with_carry_over(morning, afternoon))
     == "sessions.csv {problem}"
 }
+
+fn with_grace(morning: Str, afternoon: Str) -> Text {
+  with_opens(morning, afternoon).replace("opens", "grace")
+}
+
+test "each session has its own grace, which moves none of the day's times" {
+  (cell, grace_minutes) =
+    each<(Str, GraceMinutes)>(("", 0), (" ", 0), ("0", 0), (" 5 ", 5), ("007", 7), ("60", 60))
+  day = school_day()
+  expect read(with_grace(cell, ""), today()).day
+    == Day { ..day, morning: Hours { ..day.morning, grace_minutes } }
+  expect read(with_grace("", cell), today()).day
+    == Day { ..day, afternoon: Hours { ..day.afternoon, grace_minutes } }
+}
+
+test "a grace that isn't 0 to 60, in digits alone, is refused" {
+  cell = each(
+    "61",
+    "-5",
+    "-0",
+    "+5",
+    "5.0",
+    "1e1",
+    "1_0",
+    "1 0",
+    "5m",
+    "08:50",
+    "five",
+    "18446744073709551621",
+  )
+  problem = "grace is \"{cell}\", but should be a whole number of minutes from 0 to 60"
+  expect problem_after(sessions_csv, with_grace(cell, "")) == "sessions.csv line 2: {problem}"
+  expect problem_after(sessions_csv, with_grace("", cell)) == "sessions.csv line 3: {problem}"
+}

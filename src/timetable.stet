@@ -3,7 +3,11 @@ import ./wall_clock { Period, Time }
 
 pub type Session = morning | afternoon
 
-pub data Hours { starts: Time, roll_closes: Time, ends: Time } where starts <= roll_closes < ends
+// For how long after a session's start an arrival is still present, if roll call hasn't closed.
+pub type GraceMinutes = Int where 0 <= it <= 60
+
+pub data Hours { starts: Time, roll_closes: Time, ends: Time, grace_minutes: GraceMinutes = 0 }
+  where starts <= roll_closes < ends
 
 pub fn Hours.period(self) -> Period { Period { from: @starts, to: @ends } }
 
