@@ -1,5 +1,5 @@
 // Decides one student's mark for one session.
-import ./timetable { Day, Session }
+import ./timetable { Day, Hours, Session }
 import ./wall_clock { Period, Time }
 
 pub type Mark = present | late | excused | unexcused
@@ -57,6 +57,11 @@ pub spec fn is_there(day: Day, session: Session, moves: Movements, moment: Int) 
 pub spec fn is_all_undone(day: Day, session: Session, moves: Movements) -> Bool {
   (any arrival in moves.arrivals { belongs(day, session, moves, arrival) })
     and not came_by(day, session, moves, day.span.to)
+}
+
+// The last moment at which an arrival makes a student present.
+pub spec fn present_until(hours: Hours) -> Int {
+  min(hours.starts + hours.grace_minutes * 60, hours.roll_closes)
 }
 
 pub spec fn is_covered(excuses: [Period], moment: Int) -> Bool {
@@ -127,7 +132,7 @@ fn first_gap(moves: Movements, excuses: [Period], period: Period) -> Time? {
 // The excuses may be in any order, and from any day.
 pub fn decide(day: Day, session: Session, moves: Movements, excuses: [Period]) -> Decision {
   spec own_hours = if session is :morning { day.morning } else { day.afternoon }
-  claim (result.mark is :present) == came_by(day, session, moves, own_hours.starts)
+  claim (result.mark is :present) == came_by(day, session, moves, present_until(own_hours))
   claim (result.mark is :present | :late) == came_by(day, session, moves, own_hours.roll_closes)
 
   // An absence is excused just when the student was there, or had an excuse, at every moment.
@@ -170,8 +175,9 @@ pub fn decide(day: Day, session: Session, moves: Movements, excuses: [Period]) -
     arrivals.min()
   }
 
+  // The close of roll call comes first, so a grace that runs past it can't erase an absence.
   if arrived is some(moment) and moment <= hours.roll_closes {
-    return Decision { mark: if moment <= hours.starts { :present } else { :late }, arrived }
+    return Decision { mark: if moment <= hours.grace_ends() { :present } else { :late }, arrived }
   }
 
   left = if arrived is none and not arrivals.is_empty() { last_left } else { none }

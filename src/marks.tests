@@ -1,4 +1,5 @@
 import ./helpers { period, school_day, when }
+import ./timetable { GraceMinutes }
 
 fn movements(arrivals: [Str], departures: [Str] = []) -> Movements {
   Movements {
@@ -141,4 +142,30 @@ test "an evening club doesn't mend an afternoon's absence" {
   expect carried(["08:38", "17:00", "14:00"]) == (:unexcused, when("14:00"))
   expect carried(["08:38", "17:00"], ["12:10"]) == (:unexcused, when("17:00"))
   expect carried(["17:00"]) == (:unexcused, when("17:00"))
+}
+
+fn day_with_grace(grace_minutes: GraceMinutes) -> Day {
+  day = school_day()
+  Day { ..day, morning: Hours { ..day.morning, grace_minutes } }
+}
+
+test "a grace counts to the second, and stops when roll call closes" {
+  (minutes, arrival, mark) = each<(GraceMinutes, Str, Mark)>(
+    (5, "08:45:01", :present),
+    (5, "08:50", :present),
+    (5, "08:50:01", :late),
+    (5, "09:15:01", :unexcused),
+    (30, "09:15", :present),
+    (60, "09:15", :present),
+    (60, "09:15:01", :unexcused),
+  )
+  expect decide(day_with_grace(minutes), :morning, movements([arrival]), []).mark == mark
+}
+
+test "a grace doesn't move the start, for departures or for the time missed" {
+  day = day_with_grace(5)
+  expect decide(day, :morning, movements(["08:20"], ["08:45:01"]), []).mark == :present
+  expect decide(day, :morning, movements(["08:46", "09:00"], ["08:47"]), []).mark == :present
+  expect decide(day, :morning, movements(["10:00"]), [period("08:50", "10:00")]).gap
+    == when("08:45")
 }

@@ -24,12 +24,21 @@ const as_of_hour = 20
 // The hour in the morning's opens column. At 0, no time is too early.
 type Opening = Int where 0 <= it <= 6
 
-fn sessions(opening: Opening?, carries: Bool) -> Text {
+// An arrival an hour after the start is just within the longest grace, and just outside the next.
+table Grace     | cell: Str | minutes: Int {
+  empty         | ""        | 0
+  under_an_hour | "59"      | 59
+  an_hour       | "60"      | 60
+}
+
+data Graces { morning: Grace = :empty, afternoon: Grace = :empty }
+
+fn sessions(opening: Opening?, carries: Bool, graces: Graces) -> Text {
   cell = if opening is some(hour) { "{hour}:00" } else { "" }
   """
-    session,opens,starts,roll_closes,ends,present,late,excused,unexcused,carry_over
-    morning,{cell},06:00,08:00,11:00,P,L,E,U,
-    afternoon,,13:00,15:00,18:00,p,l,e,u,{if carries { "yes" } else { "no" }}
+    session,opens,starts,roll_closes,ends,present,late,excused,unexcused,carry_over,grace
+    morning,{cell},06:00,08:00,11:00,P,L,E,U,,{graces.morning.cell}
+    afternoon,,13:00,15:00,18:00,p,l,e,u,{if carries { "yes" } else { "no" }},{graces.afternoon.cell}
     """
 }
 
@@ -121,9 +130,10 @@ fn model_gap(entries: [Entry], half: Half) -> Int? {
   none
 }
 
-fn model_code(entries: [Entry], half: Half) -> Text {
+fn model_code(entries: [Entry], half: Half, graces: Graces) -> Text {
+  grace = if half is :morning { graces.morning } else { graces.afternoon }
   if deciding_arrival(entries, half) is some(hour) and hour <= half.closes {
-    return if hour <= half.starts { "P" } else { "L" }
+    return if (hour - half.starts) * 60 <= grace.minutes { "P" } else { "L" }
   }
 
   if model_gap(entries, half) is none { "E" } else { "U" }
@@ -174,16 +184,21 @@ fn printed(sessions_text: Str, files: loading.Files, now_hour: Int = as_of_hour)
   report.write(school.read(sessions_text, date), loading.read(files), as_of, now)
 }
 
-test "the printed codes match the model" (entries: List<Entry>, seed: u64, carries: Bool) {
+test "the printed codes match the model" (
+  entries: List<Entry>,
+  seed: u64,
+  carries: Bool,
+  graces: Graces,
+) {
   var expected = List<Text>()
   for pupil in Pupil.all {
     own = entries.filter(entry => entry.pupil == pupil)
     expected.push(pupil.name)
-    expected.push("morning {model_code(own, :morning)}")
-    expected.push("afternoon {model_code(own, afternoon(carries)).lower_ascii()}")
+    expected.push("morning {model_code(own, :morning, graces)}")
+    expected.push("afternoon {model_code(own, afternoon(carries), graces).lower_ascii()}")
   }
 
-  lines = printed(sessions(0, carries), files_for(entries, seed)).text.lines()
+  lines = printed(sessions(0, carries, graces), files_for(entries, seed)).text.lines()
   headings = lines[1..].filter(line => not line.is_empty() and not line.starts_with("    "))
   expect headings.map(line => line.words().list().first_items(2).join(" ")) == expected
 }
@@ -230,6 +245,7 @@ fn model_reason(entries: [Entry], half: Half, code: Str) -> Text {
   var arrival = "no arrival"
   if deciding_arrival(entries, half) is some(hour) {
     arrival = "arrived at {clock(hour)}"
+    if code == "P" and hour > half.starts { arrival.add(", within the grace period") }
   } else if not session_arrivals(entries, half).is_empty() {
     arrival = "left at {clock(last_left(entries, half) else panic("a departure undid them"))}"
   }
@@ -253,6 +269,7 @@ fn model_reason(entries: [Entry], half: Half, code: Str) -> Text {
 
 data Model {
   entries: List<Entry>,
+  graces: Graces,
   now_hour: Int,
   lines: List<Text> = [],
   warnings: Set<Text> = Set(),
@@ -322,7 +339,7 @@ fn Model.add_record(edit self, number: Int, half: Half, corrections_file: Str) {
 
 fn Model.add_session(edit self, pupil: Pupil, half: Half, corrections_file: Str) {
   own = @entries.filter(entry => entry.pupil == pupil)
-  code = model_code(own, half)
+  code = model_code(own, half, @graces)
   heading = if half is :morning { "morning    {code}" } else { "afternoon  {code.lower_ascii()}" }
   @lines.push("  {heading}  {model_reason(own, half, code)}")
   for kind in Kind.all {
@@ -378,16 +395,17 @@ fn expect_model_report(
   seed: u64,
   opening: Opening?,
   carries: Bool,
+  graces: Graces,
   now_hour: Int = as_of_hour,
 ) {
   files = files_for(entries, seed)
   problems = model_refusal(entries, opening else 3)
   if not problems.is_empty() {
-    expect printed(sessions(opening, carries), files) fails BadFile { problems }
+    expect printed(sessions(opening, carries, graces), files) fails BadFile { problems }
     return
   }
 
-  var model = Model { entries, now_hour }
+  var model = Model { entries, graces, now_hour }
   model.lines.push("Attendance for 2027-01-06, with the corrections in effect at 2027-01-06 20:00")
   for pupil in Pupil.all {
     model.lines.append(["", pupil.name])
@@ -408,7 +426,7 @@ fn expect_model_report(
     )
   }
 
-  actual = printed(sessions(opening, carries), files, now_hour)
+  actual = printed(sessions(opening, carries, graces), files, now_hour)
   expect actual.text.lines().map(line => "{line}") == model.lines
   expect actual.warnings == model.warnings
 }
@@ -417,8 +435,9 @@ test "the whole report and its warnings match the model" (
   entries: List<Entry>,
   seed: u64,
   carries: Bool,
+  graces: Graces,
 ) {
-  expect_model_report(entries, seed, opening: 0, carries: carries)
+  expect_model_report(entries, seed, opening: 0, carries: carries, graces: graces)
 }
 
 test "just the times before the morning opens stop the run, as the model says" (
@@ -426,8 +445,9 @@ test "just the times before the morning opens stop the run, as the model says" (
   seed: u64,
   opening: Opening?,
   carries: Bool,
+  graces: Graces,
 ) {
-  expect_model_report(entries, seed, opening, carries)
+  expect_model_report(entries, seed, opening, carries, graces)
 }
 
 // These are on each side of the effective times, and of `as_of_hour`.
@@ -438,18 +458,31 @@ test "the clock changes only the warnings, as the model says" (
   seed: u64,
   now_hour: ClockHour,
   carries: Bool,
+  graces: Graces,
 ) {
-  expect_model_report(entries, seed, opening: 0, carries: carries, now_hour: now_hour)
+  expect_model_report(
+    entries,
+    seed,
+    opening: 0,
+    carries: carries,
+    graces: graces,
+    now_hour: now_hour,
+  )
 }
 
 // Generated hours could miss the edge of a session, so this tries them all.
 test "a lone record at any hour is reported as the model says" {
   (opening, carries) = (each<Opening?>(none, 0, 1, 6), each(false, true))
   for from in -2..=25 {
-    expect_model_report([entry_at(:arrival, from)], 0, opening, carries)
-    expect_model_report([entry_at(:departure, from)], 0, opening, carries)
+    for grace in Grace.all {
+      for graces in [Graces { morning: grace }, Graces { afternoon: grace }] {
+        expect_model_report([entry_at(:arrival, from)], 0, opening, carries, graces)
+      }
+    }
+
+    expect_model_report([entry_at(:departure, from)], 0, opening, carries, Graces {})
     for length in 1..=14 {
-      expect_model_report([entry_at(:excuse, from, length)], 0, opening, carries)
+      expect_model_report([entry_at(:excuse, from, length)], 0, opening, carries, Graces {})
     }
   }
 }
@@ -462,6 +495,7 @@ fn entry_at(kind: Kind, from: Hour, length: Length = 1) -> Entry {
 test "any two arrivals and two departures near a session's edges are reported as the model says" {
   set_time_limit(120s)
   carries = each(false, true)
+  graces = each(Graces {}, Graces { morning: :an_hour, afternoon: :an_hour })
   hours = each<List<Hour>>([5, 6, 7, 8, 9, 10, 11], [9, 10, 11, 13, 14, 15, 16, 17, 18])
   excuses = each<List<Entry>>([], [entry_at(:excuse, 6, 4), entry_at(:excuse, 13, 4)])
   var pairs = List<List<Hour>>()
@@ -474,7 +508,7 @@ test "any two arrivals and two departures near a session's edges are reported as
     for departures in pairs {
       moves = arrivals.map(hour => entry_at(:arrival, hour))
         + departures.map(hour => entry_at(:departure, hour))
-      expect_model_report(moves + excuses, 0, opening: 0, carries: carries)
+      expect_model_report(moves + excuses, 0, opening: 0, carries: carries, graces: graces)
     }
   }
 }

@@ -41,7 +41,7 @@ spec fn is_covered(student: Student, as_of: Time, moment: Int) -> Bool {
 pub fn Student.decide(self, day: Day, session: Session, as_of: Time) -> Decision {
   spec hours = if session is :morning { day.morning } else { day.afternoon }
   spec moves = @movements(as_of)
-  claim (result.mark is :present) == came_by(day, session, moves, hours.starts)
+  claim (result.mark is :present) == came_by(day, session, moves, marks.present_until(hours))
   claim (result.mark is :present | :late) == came_by(day, session, moves, hours.roll_closes)
   claim if result.mark is :excused | :unexcused {
     (result.mark is :excused) == every moment in hours.starts..hours.ends {

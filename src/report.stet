@@ -41,6 +41,9 @@ fn reason(decision: Decision, hours: Hours, date: Date) -> Text {
   }
 
   match decision.mark {
+    :present if decision.arrived is some(moment) and moment > hours.starts => {
+      "present: {arrival}, within the grace period"
+    }
     :present => "present: {arrival}"
     :late => "late: {arrival}, after the start at {starts}"
     :excused => "excused absence: {absence}; all the time missed is excused"

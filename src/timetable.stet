@@ -11,6 +11,8 @@ pub data Hours { starts: Time, roll_closes: Time, ends: Time, grace_minutes: Gra
 
 pub fn Hours.period(self) -> Period { Period { from: @starts, to: @ends } }
 
+pub fn Hours.grace_ends(self) -> Int { @starts + @grace_minutes * 60 }
+
 // `span` runs from midnight to midnight. Nobody can really come or go before the morning `opens`.
 // If it `carries_over`, the morning's arrivals are the afternoon's too.
 pub data Day {
