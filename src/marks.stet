@@ -1,5 +1,5 @@
 // Decides one student's mark for one session.
-import ./timetable { Day, Hours, Session }
+import ./timetable { Day, GraceMinutes, Hours, Session }
 import ./wall_clock { Period, Time }
 
 pub type Mark = present | late | excused | unexcused
@@ -202,6 +202,53 @@ pub proof fn the_afternoon_leaves_the_morning_alone(
   require adds_only_from(before.departures, after.departures, day.morning.ends)
 
   claim decide(day, :morning, after, excuses).mark == decide(day, :morning, before, excuses).mark
+}
+
+// However many arrivals and departures are added from the afternoon's end on, no mark changes.
+pub proof fn the_evening_changes_no_mark(
+  day: Day,
+  session: Session,
+  before: Movements,
+  after: Movements,
+  excuses: [Period],
+) {
+  require adds_only_from(before.arrivals, after.arrivals, day.afternoon.ends)
+  require adds_only_from(before.departures, after.departures, day.afternoon.ends)
+
+  claim decide(day, session, after, excuses).mark == decide(day, session, before, excuses).mark
+}
+
+spec fn with_grace(day: Day, session: Session, grace_minutes: GraceMinutes) -> Day {
+  match session {
+    :morning => Day { ..day, morning: Hours { ..day.morning, grace_minutes } }
+    :afternoon => Day { ..day, afternoon: Hours { ..day.afternoon, grace_minutes } }
+  }
+}
+
+// One session's grace never changes the other's mark.
+pub proof fn grace_stays_in_its_session(
+  day: Day,
+  session: Session,
+  minutes: GraceMinutes,
+  moves: Movements,
+  excuses: [Period],
+) {
+  spec other = if session is :morning { Session.afternoon } else { Session.morning }
+  claim decide(with_grace(day, other, minutes), session, moves, excuses).mark
+    == decide(day, session, moves, excuses).mark
+}
+
+// All that a grace can do is to make a late student present. However long it is, it never erases or
+// excuses an absence.
+pub proof fn grace_only_forgives_lateness(
+  day: Day,
+  session: Session,
+  moves: Movements,
+  excuses: [Period],
+) {
+  spec strict = decide(with_grace(day, session, 0), session, moves, excuses).mark
+  spec lenient = decide(day, session, moves, excuses).mark
+  claim lenient == strict or (strict is :late and lenient is :present)
 }
 
 // Adding or removing excuses that lie outside a session never changes its mark.

@@ -1,5 +1,4 @@
 import ./helpers { period, school_day, when }
-import ./timetable { GraceMinutes }
 
 fn movements(arrivals: [Str], departures: [Str] = []) -> Movements {
   Movements {
