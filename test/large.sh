@@ -1,6 +1,7 @@
 #!/bin/sh
 # Codes the last day of a year's files for a school of 5,000: about two million arrivals.
-# Then codes it again with a million departures, and with arrivals carried over.
+# Then codes it again with a million departures, and with arrivals carried over, and once more
+# with a grace as well.
 set -eu
 
 mkdir school
@@ -49,3 +50,14 @@ done
 test "$(grep -c '^  afternoon  P  present: arrived at 12:50' ../out)" = 2500
 test "$(grep -c '^  afternoon  [EU] .* left at 12:55' ../out)" = 2500
 test "$(grep -c '^    departure ' ../out)" = 5000
+
+# The longest grace makes present the quarter who were late, and nobody who was absent.
+sed '1s/$/,grace/; 2,3s/$/,60/' sessions.csv > lenient
+mv lenient sessions.csv
+
+"$PROGRAM" . --date 2026-10-20 --as-of '2026-10-20 16:00' > ../out
+test "$(grep -c '^  morning    P ' ../out)" = 2500
+test "$(grep -c 'arrived at 09:00, within the grace period$' ../out)" = 1250
+for code in E U; do
+  test "$(grep -c "^  morning    $code " ../out)" = 1250
+done
