@@ -34,7 +34,7 @@ To record who went home, add a sixth, departures.csv.
 
 | File | Columns |
 |-|-|
-| sessions.csv | `session` (a `morning` row and an `afternoon` row), its times `starts`, `roll_closes` and `ends`, and its codes `present`, `late`, `excused` and `unexcused`. It may also have `opens` and `carry_over` |
+| sessions.csv | `session` (a `morning` row and an `afternoon` row), its times `starts`, `roll_closes` and `ends`, and its codes `present`, `late`, `excused` and `unexcused`. It may also have `opens`, `carry_over` and `grace` |
 | students.csv | `id`, `name` |
 | arrivals.csv | `id`, `student`, `time` |
 | departures.csv | `id`, `student`, `time` |
@@ -46,6 +46,8 @@ To record who went home, add a sixth, departures.csv.
   that day in `from` and `effective`, and its end in `to`.
 - `opens` is the morning's opening time, at or before its start. Leave the afternoon's cell empty.
   Without one, the morning opens three hours before it starts, but not before midnight.
+- `grace` is each session's [grace period](#a-grace-period): a whole number of minutes from 0 to 60,
+  in digits alone. An empty cell, or no column, means 0.
 - A `change` fills in `time` for an arrival or a departure, or both `from` and `to` for an excuse.
   For a record that names the wrong student, cancel it and add a new one.
 - A row that repeats the column names, in any letter case, is a mistake. So when you paste in a
@@ -59,7 +61,8 @@ To record who went home, add a sixth, departures.csv.
    effective time wins. In a tie the highest id wins (C10 beats C9), with a warning if they disagree.
 2. **Arrivals.** One before the morning ends belongs to the morning, and any later that day to the
    afternoon. The session's first that isn't undone decides: *present* up to and including the
-   start, *late* up to and including the close of roll call, and otherwise absent.
+   start, or the end of any grace, and then *late* up to and including the close of roll call. After
+   the close it's absent, whatever the grace.
 3. **Departures.** One at or before a session's start undoes the student's earlier arrivals, for
    that session. If that leaves none of its arrivals, the reason says `left at 12:10`. A student
    who's present or late, and leaves after the start, keeps that code. At the same moment, an
@@ -72,6 +75,19 @@ To record who went home, add a sixth, departures.csv.
 A departure with no arrival of that student before it that day gets a warning on standard error. The
 exit code stays 0.
 
+## A grace period
+
+If children queue to sign in, add a `grace` column to sessions.csv. With a start at 08:45 and a grace
+of 5, an arrival at 08:50 is present, and one at 08:50:01 is late. The reason says when it was used:
+
+    morning    P  present: arrived at 08:48, within the grace period
+
+The start itself doesn't move. Departures, the time missed and the default opening time are still
+reckoned from it.
+
+**A grace stops when roll call closes.** With a start at 13:00, a close at 13:15 and a grace of 20, a
+child who arrives at 13:16 is absent. To allow the whole 20 minutes, move `roll_closes` too.
+
 ## Signing in once
 
 If children sign in once a day, add a `carry_over` column to sessions.csv. Put `yes` in the
@@ -80,8 +96,9 @@ arrival. With `yes`:
 
 - The morning's arrivals are the afternoon's too, even one that came after roll call closed. That
   student stays absent for the morning, and is present for the afternoon.
-- A morning arrival doesn't carry if the student arrives in the afternoon with no departure between
-  the two. They must have gone out unrecorded, so the afternoon's own arrivals decide.
+- A morning arrival doesn't carry if the student arrives in the afternoon, before its end, with no
+  departure between the two. They must have gone out unrecorded, so the afternoon's own arrivals
+  decide.
 - An arrival at or after the afternoon's end doesn't stop the carrying. So a child who signs in at
   08:38, never signs out, and signs in for a club at 17:00 is present for the afternoon.
 - departures.csv has to be there, even with no rows, or the run exits with 2.
@@ -117,7 +134,10 @@ Proved, for any records once they've been read:
 - With `yes`, a child whose one arrival is in the morning, with no departure, is present for the
   afternoon. With no departures and no `yes`, every arrival counts for its own session, and only
   for that.
-- No arrival or departure from the morning's end onward changes the morning's mark.
+- No arrival or departure from the morning's end onward changes the morning's mark, and none from
+  the afternoon's end onward changes either mark.
+- A session's grace never changes the other session's mark. In its own, all that it can do to a mark
+  is turn late into present.
 - An excuse that lies outside a session never changes that session's mark.
 - The correction that's used is in effect, none in effect has a later effective time, and none that
   ties with it has a higher id. The order in which corrections are listed makes no difference, given
@@ -147,8 +167,9 @@ Proved of the command:
 
 The proofs stop at the marks, times, records and outcomes that the report is made from. Turning those
 into text is only tested: that each student has both lines, the school's codes, the wording of times
-and reasons, and that each chosen record gets its line. So are the other four warnings, the options,
-reading the files and times, and handing each record to its student.
+and reasons, including when one says "within the grace period", and that each chosen record gets its
+line. So are the other four warnings, the options, reading the files, the times and the grace, and
+handing each record to its student.
 
 The tests compare the whole report and its warnings with a separate model, on generated files in
 whole hours. They also check that every generated row is read back, add stray quotes, spaces,

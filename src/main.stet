@@ -20,6 +20,9 @@ import ./wall_clock { Time }
 // To record who went home, add departures.csv to the folder, with the columns id, student and time.
 // If children sign in once a day, put yes in the afternoon's carry_over column of sessions.csv.
 // Then departures.csv has to be there, and a child who leaves without signing out stays present.
+//
+// To allow for a queue, give a session 0 to 60 minutes in the grace column of sessions.csv. A child
+// who arrives within that long of the start is present, unless roll call has closed.
 data Options {
   // holds sessions.csv, students.csv, arrivals.csv, excuses.csv and corrections.csv
   folder: cli.File,

@@ -55,3 +55,4 @@ expect_exit 0 "$PROGRAM" --help
 expect_text out usage
 expect_text out departures.csv
 expect_text out carry_over
+expect_text out grace
