@@ -124,52 +124,60 @@ The exit code stays 0.
 
 ## What's proved, and what's tested
 
-Proved, for any records once they've been read:
+A *mark* is present, late, excused or unexcused, before it's turned into your school's code.
 
-- Each session is marked just as rules 2 to 4 and "Signing in once" say, from the student's
-  corrected records. So a student who turns up after roll call closes stays absent, and one who
-  turns up by then doesn't, unless a departure undoes that arrival, or it's a morning one that
-  doesn't carry.
+Proved of the marks, for any records once they've been read and corrected:
+
+- Each session is marked just as rules 2 to 4 of "How a code is chosen" and "Signing in once" say.
+  So a student who turns up after roll call closes stays absent. One who turns up by then isn't
+  absent, unless a departure undoes that arrival, or it's a morning one that doesn't carry.
 - Nobody is present or late if they left by the start, and weren't back by the close of roll call.
-- With `yes`, a child whose one arrival is in the morning, with no departure, is present for the
-  afternoon. With no departures and no `yes`, every arrival counts for its own session, and only
-  for that.
-- No arrival or departure from the morning's end onward changes the morning's mark, and none from
-  the afternoon's end onward changes either mark.
-- A session's grace never changes the other session's mark. In its own, all that it can do to a mark
-  is turn late into present.
+- With `carry_over` set to `yes`, a child whose one arrival is in the morning, with no departure, is
+  present for the afternoon. Without it, an arrival only counts for its own session.
+- No arrival or departure from the morning's end onward changes the morning's mark. None from the
+  afternoon's end onward changes either mark, though it can change the afternoon's reason.
+- A session's grace can only turn its own late marks into present ones. It never changes the other
+  session's mark.
 - An excuse that lies outside a session never changes that session's mark.
-- The correction that's used is in effect, none in effect has a later effective time, and none that
-  ties with it has a higher id. The order in which corrections are listed makes no difference, given
-  that their ids differ.
-- The arrival in a mark's reason is the session's first that isn't undone. There's a departure for
-  "left at" just when the session has arrivals and all are undone, and it's the last by the start.
-  The moment for "no excuse from" is the first that the student missed with no excuse.
-- The records that are chosen for a session are just those that fall in it, as first written or
-  under any correction. Those alone give the same mark, for the same reason.
-- A report is made just when no arrival or departure, as corrected, is on the day and before the
-  opening time. Working out that time from sessions.csv is only tested, and so is each message.
+- The times behind a reason are right. "Arrived at" is the session's first arrival that isn't
+  undone. If it has arrivals and all are undone, "left at" is the last departure by its start.
+  "No excuse from" is the first moment that the student missed with no excuse.
+
+Proved of the corrections, and of the records behind a mark:
+
+- Of the corrections in effect, the one with the latest effective time is used, and in a tie, the
+  one with the highest id. Their order in the file makes no difference.
 - Each correction's outcome (applies, not in effect yet, overruled, lost a tie, or same as the
   winner) is right, and one that lost names the winner.
-- Listing a record, of any of the three kinds, adds a warning for each correction that ties
-  with the winner and disagrees. That the warning then reaches standard error is only tested.
+- When a record is listed, a warning is made for each correction that ties with the winner and
+  disagrees.
+- The records that are chosen for a session are just those that fall in it, as first written or
+  under any correction. With `carry_over` set to `yes`, the afternoon has all of the day's arrivals
+  and departures. The chosen records alone give the same mark, for the same reason.
 
 Proved of the command:
 
-- Once a row is refused, or a line isn't valid CSV, reading that file fails. The report is only
-  printed if no file failed. Which rows are refused is only tested, and so is finding every row,
-  such as one between two stray quotes.
-- The only codes that it prints are those of a report on the records that it read. So it prints
-  none while an arrival or a departure is before the opening time.
-- With `yes`, the records are never read without departures. Reading the `yes` is only tested, and
-  so is noticing departures.csv when it's optional.
-- Apart from `--help`, it only exits with 0 if it has printed the whole report.
+- It prints no codes if reading any file failed.
+- Once the files are read, it refuses to make a report just when an arrival or a departure, as
+  corrected, is on that day and before the opening time.
+- The only codes that it prints are that report's. Once it has a report, it only exits with 0 if it
+  has printed all of it.
 
-The proofs stop at the marks, times, records and outcomes that the report is made from. Turning those
-into text is only tested: that each student has both lines, the school's codes, the wording of times
-and reasons, including when one says "within the grace period", and that each chosen record gets its
-line. So are the other four warnings, the options, reading the files, the times and the grace, and
-handing each record to its student.
+Only tested:
+
+- **Reading the files.** That's finding every row, reading its cells and the school's settings, and
+  handing each record to its student. It's also finding departures.csv, and stopping if that's
+  needed and missing.
+- **Noticing a bad row.** It's proved that a cell which is refused stops the run. But which cells
+  are refused is only tested, and so is stopping for a repeated heading, a row with too many or too
+  few cells, or a row between two stray quotes. That last check has a
+  [known bug](REVIEWS.md), so don't use `"` as a ditto mark.
+- **Putting the report together.** That's giving each student both lines, each with the right
+  session's mark and the school's code for it, and a line for each chosen record. It's also all the
+  wording, including when a reason says "within the grace period".
+- **The warnings.** That's making the four kinds that aren't about ties, and printing any of them.
+- **The options and the exit codes.** That's using `--date` and `--as-of`, and exiting with 2 for a
+  wrong option or a file that can't be read.
 
 The tests compare the whole report and its warnings with a separate model, on generated files in
 whole hours. They also check that every generated row is read back, add stray quotes, spaces,
