@@ -51,3 +51,88 @@ child the wrong code with no warning.
 - Each example file cut at every byte (no panic), links to files and to the folder, and a full disk.
 - A year's files for 5,000 students took 2.7 s and 909 MB. With 100,000 corrections to one record, or
   with two million bad rows, they took 3 s or less.
+
+## 2027-01-06, a second review, at 5ead260
+
+The code is as it was above. Each case starts from a copy of example/, and codes 2027-01-06 as of
+16:00. The first widens the bug above, and the other two are new, and small.
+
+### Bug: two ditto marks also lose a row if the second is in a short row
+
+Replace arrivals.csv with this. Here A2's row is whole, and A3's leaves out `typed_by`.
+
+    id,student,time,typed_by,note
+    A1,S1,2027-01-06 08:38,JB,bus
+    A2,S4,2027-01-06 08:39,JB,"
+    A3,S2,2027-01-06 08:40,"
+
+- **The right answer:** no codes, and exit code 1 with line 3 named, by rule 6 in NOTES.md.
+- **What it did:** it exited with 0, with no warning about the file. Ben (S2), who arrived at 08:40,
+  got `morning    U  unexcused absence: no arrival; no excuse from 08:45`.
+
+Of 2,025 ways to put a stray quote in each of two neighboring rows, 72 were accepted. All of those
+had a short row, first or second, and in some the other row had a cell too many.
+
+### Bug: a shorter id can win a tie, if it has an accented letter
+
+Replace corrections.csv with this. The ids begin with each clerk's initials.
+
+    id,kind,record,effective,action,time,from,to
+    ÉB9,arrival,A2,2027-01-06 11:00,change,2027-01-06 09:30,,
+    JB10,arrival,A2,2027-01-06 11:00,change,2027-01-06 08:40,,
+
+- **The right answer:** JB10 applies, so Dev (S4) is present in the morning. NOTES.md says that in a
+  tie "the longer id is the higher", and JB10 has four characters to ÉB9's three.
+- **What it did:** ÉB9 applied, and Dev got `U  unexcused absence: arrived at 09:30`. It did warn of
+  the tie, but called ÉB9 "the higher id". With `EB9` for `ÉB9`, JB10 wins.
+
+### Bug: a valid file is refused if an extra column's name runs over two lines
+
+Replace students.csv with this, as a spreadsheet saves a heading that has a line break in it.
+
+    id,name,"Parent
+    phone",class
+    S1,Ada Novak,555 0101,4B
+    S2,Ben Okafor,555 0102,4B
+    S3,Chloe Tan,555 0103,4B
+    S4,Dev Patel,555 0104,4B
+
+- **The right answer:** the example's report. README.md says that other columns are ignored. NOTES.md
+  allows a cell of several lines unless two of them each have enough commas to be a row. A row here
+  needs three commas, and these lines have two and one.
+- **What it did:** it printed no codes, and exited with 1: `students.csv line 1: a quote runs on into
+  what looks like another row, so remove it, or put its cell on one line`. With that column last,
+  the heading is accepted. arrivals.csv is refused in the same way.
+
+### For the owner to decide
+
+These follow the written rules too, and none of them gets a warning.
+
+1. **An excuse whose `to` is `2027-01-06 00:00` doesn't cover that day,** and isn't listed on it. A
+   spreadsheet column that holds both dates and times may save a bare `2027-01-06` like that, and
+   the excuse then loses its last day.
+2. **A departure typed with last year's date** is listed nowhere. With `carry_over`, a child who
+   went home at 10:00 is then present for the afternoon.
+3. **An excuse that ends in 2072, typed for 2027,** goes on excusing every absence. It's listed.
+4. **A correction whose `effective` is a date alone** loses to one from earlier that day with a time.
+5. **A `student` column in corrections.csv is ignored.** A `change` that names another child is shown
+   as `[applies]`, and the arrival stays with the first child.
+6. **Correcting an arrival that was entered twice leaves the other copy standing.** With two at 08:38
+   and one corrected to 09:38, the child is still present. Both are listed.
+7. **Any other row in students.csv becomes an absent student:** a `Total` row, a pasted heading in
+   other words (`Student ID,Student name`), or a second S1 with a zero-width space in its id.
+8. **With `carry_over`, an excuse for an appointment doesn't make up for not signing out.** With
+   arrivals at 08:38 and 15:20, and an excuse from 14:00 to 15:20, the afternoon is U.
+
+### What else was tried, with no bug found
+
+- 9,000 generated schools matched a separate model in every line of the report, including the listed
+  records and corrections, and in every warning. That includes 1,333 that were refused for a time
+  before the opening. Session times were random, and columns were shuffled, quoted and padded.
+- 3,000 of those had no grace, and no evening arrival with `carry_over`. They printed just what the
+  program did before the ticket for grace.
+- The line numbers of bad rows were right in 500 files with empty rows and cells of several lines.
+- Odd folder names, options and codes; the years 0000 and 9999; a closed output; a named pipe for a
+  file; a file replaced during 500 runs; and the report appended to each of the example's files.
+- 16,384 columns, a million empty rows, a 10 MB note, an unclosed quote before a million rows,
+  100,000 students, and 25,000 touching excuses for one child each took 1.5 s or less.
