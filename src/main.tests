@@ -484,6 +484,7 @@ data Folder {
   excuses: List<Str> = [],
   corrections: List<Str> = [],
   as_of: Str = "16:00",
+  whole_files: List<(Str, Str)> = [],  // names and texts, which replace the files above
 }
 
 fn write_rows(name: Str, heading: Str, rows: [Str]) {
@@ -507,6 +508,7 @@ fn Folder.code(self) -> CommandResult {
   if @departures is some(rows) { write_rows("departures", "id,student,time,note", rows) }
   write_rows("excuses", "id,student,from,to", @excuses)
   write_rows("corrections", "id,kind,record,effective,action,time,from,to", @corrections)
+  for (name, text) in @whole_files { write_file("day/{name}", text) }
   run_command("day --date 2026-11-04 --as-of '2026-11-04 {@as_of}'")
 }
 
@@ -954,4 +956,33 @@ test "a grace that runs past the close of roll call can't erase an absence" with
     "    arrival A2 at 13:16",
   ])
   scenarios.run(main, autostart: false, () => { expect folder.code() == CommandResult { stdout } })
+}
+
+test "ditto marks can't lose an arrival or a student, though one is in a short row" with scenarios {
+  first_is_short = """
+    id,student,time,note,typed_by
+    A1,S1,2026-11-04 08:38,bus,JB
+    A2,S4,2026-11-04 08:39,"
+    A3,S2,2026-11-04 08:40,",JB
+
+    """
+  second_is_short = """
+    id,student,time,typed_by,note
+    A1,S1,2026-11-04 08:38,JB,bus
+    A2,S4,2026-11-04 08:39,JB,"
+    A3,S2,2026-11-04 08:40,"
+
+    """
+  (name, text, line) = each<(Str, Str, Int)>(
+    ("arrivals.csv", first_is_short, 3),
+    ("arrivals.csv", second_is_short, 3),
+    ("students.csv", "id,name,class,house\nS1,Ada Novak,\"\nS2,Ben Okafor,\",Oak\n", 2),
+  )
+  folder = Folder { students: 4, whole_files: [(name, text)], as_of: "18:00" }
+
+  stderr = "attendance: {name} line {line}: a quote runs on into what looks like another row, "
+    + "so remove it, or put its cell on one line\n"
+  scenarios.run(main, autostart: false, () => {
+    expect folder.code() == CommandResult { exit_code: 1, stderr }
+  })
 }
