@@ -205,3 +205,61 @@ test "a row that only resembles the heading is kept" {
   row = each("id,Ida", "S1,Name", "id,id", "id,", "ids,names", "\"id,name\",Ann")
   expect problems_of_any_rows("id,name\n{row}\n") == []
 }
+
+fn runs_on_at(line: Int) -> Text { "list.csv line {line}: {stray_quote}" }
+
+// Every line of up to `max_width` cells that has `cell` as one of them.
+fn lines_with(cell: Str, max_width: Size) -> List<Text> {
+  var lines = List<Text>()
+  for width in 1..=max_width {
+    for column in 0..width {
+      lines.push("{"x,".repeat(column)}{cell}{",x".repeat(width - column - 1)}")
+    }
+  }
+
+  lines
+}
+
+// The next quote may be another ditto mark, a stray one, or part of a cell that's quoted properly.
+test "a ditto mark is refused with its line, whatever the rows' widths and the next quote" {
+  heading = each("id,name", "id,name,note,by")
+  ditto = each("\"", " \"  ", "\"\t\u{a0}")
+  ending = each("\n", "\r\n")
+  width = heading.count(",") + 1
+  whole_row = List.filled(width, "x").join(",") + ending
+  for next_quote in ["\"", "bus\"", "\"bus\""] {
+    for second in lines_with(next_quote, width + 1) {
+      for between in ["", ending, whole_row] {
+        rest = "{ending}{between}{second}{ending}{whole_row}"
+        for first in lines_with(ditto, width + 1) {
+          expect problems_of_any_rows("{heading}{ending}{whole_row}{first}{rest}").first()
+            == runs_on_at(3)
+        }
+
+        for first in lines_with(ditto, 2) {
+          expect problems_of_any_rows("{heading},{first}{rest}") == [runs_on_at(1)]
+        }
+      }
+    }
+  }
+}
+
+test "a ditto mark is named by its row's first line, even in a row that looks empty" {
+  (text, line) = each(
+    ("id,name,note\nS1,\"Ann\nLee\",\"\nS2,\"\n", 2),
+    ("id,name\nS1,Ann\n,\"\n\"\nS2,Bo\n", 3),
+    ("\"\n\"\nid,name\n", 1),
+    ("id,name,note\nS1,Ann,\"\rS2,Bo,\"\n", 2),
+  )
+  expect problems_of_any_rows(text) == [runs_on_at(line)]
+}
+
+test "a quoted cell is no ditto mark if it's on one line, or begins with anything else" {
+  note = each("", " ", ",", " ,x", "\"\"", "x\n", " x,\ny", "\"\"\nx", "x\n\n,")
+  expect ages("name,age,note,by\nAnn,7,\"{note}\",JB\nBo,8,,\n") == [("Ann", 7), ("Bo", 8)]
+}
+
+test "the bad rows after two ditto marks are reported too" {
+  expect problems("name,age\nAnn,\"\n\"\nBo,\n")
+    == ["ages.csv line 2: {stray_quote}", "ages.csv line 4: the age column is empty"]
+}
