@@ -30,6 +30,7 @@
 12. A session's grace only turns its own late marks into present ones. It never changes the other
     session's code, and departures, the time missed and the default opening time are still reckoned
     from the start.
+13. A ditto mark never makes a row vanish from a run that prints codes.
 
 ## Other rules that a user would notice
 - An excuse doesn't change a late or present mark. It's still listed beside it.
@@ -54,8 +55,9 @@
 - A file that's a link to somewhere outside the folder can't be read.
 - A departures.csv that's a broken link counts as there, and unreadable. One with no first line of
   column names is a mistake, whatever `carry_over` says.
-- A quoted cell may run over several lines, but it's refused if two of its row's lines each have
-  enough commas to be a row. That's what two stray quotes, such as ditto marks, look like.
+- In the rule for ditto marks, tabs and no-break spaces count as spaces, and a CR alone ends a line.
+  It also applies to a row that's otherwise empty. A quote that's never closed is named by its own
+  line.
 - In any file, a row repeats the column names if each required column's name is one of its cells,
   in any order, whatever else it holds.
 - A bad row stops the run even if it's for another day. The bad rows of the first file that has any

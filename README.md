@@ -55,6 +55,21 @@ To record who went home, add a sixth, departures.csv.
 - Arrivals, departures, excuses and corrections may have a `note` column, which is printed. Other
   columns, such as when a row was typed in, are ignored.
 
+### Stray quotes
+
+**Don't use `"` as a ditto mark.** In CSV it opens a cell that runs on to the next quote, over any
+rows between them. So a quoted cell of several lines is a mistake, named by its row's first line, if:
+
+- only spaces, or nothing, stand between its opening quote and the next comma or line's end, as with
+  a ditto mark. So a note can't begin with a line break.
+- two of its row's lines each have enough commas to be a row.
+
+**Two stray quotes can still pass unnoticed, and lose the rows from the first to the second.** The
+first has to begin a cell that has something else in it, as in `"bus` or `" again`, and the second
+has to end a cell on a later line, as `bus"` or a ditto mark does. They pass if at most one of the
+lines has enough commas to be a row, as when a row is short of cells. That looks just like a good
+cell of several lines, so type every row in full.
+
 ## How a code is chosen
 
 1. **Corrections.** Of a record's corrections whose effective time has come, the one with the latest
@@ -170,8 +185,7 @@ Only tested:
   needed and missing.
 - **Noticing a bad row.** It's proved that a cell which is refused stops the run. But which cells
   are refused is only tested, and so is stopping for a repeated heading, a row with too many or too
-  few cells, or a row between two stray quotes. That last check has a
-  [known bug](REVIEWS.md), so don't use `"` as a ditto mark.
+  few cells, a ditto mark, or a row between two stray quotes.
 - **Putting the report together.** That's giving each student both lines, each with the right
   session's mark and the school's code for it, and a line for each chosen record. It's also all the
   wording, including when a reason says "within the grace period".

@@ -174,13 +174,15 @@ fn csv_row(cells: [Text]) -> Text {
 }
 
 // Such a note can't be told from two stray quotes.
-fn has_row_inside(note: Str, columns: Int) -> Bool {
-  note.split('\n').list()[1..].any(line => line.split(',').count() >= columns)
+fn looks_like_rows(note: Str, columns: Int) -> Bool {
+  first = note.char_list().first_where(char => char is '\r' | '\n' or not char.is_space())
+  starts_like_a_ditto = first is some(',' | '\r' | '\n') and (note.has('\r') or note.has('\n'))
+  starts_like_a_ditto or note.split('\n').list()[1..].any(line => line.count(",") + 1 >= columns)
 }
 
 test "a note is refused once a later line of it is as wide as a row" {
-  expect problem(files(excuses: "2,S1,2027-01-06,2027-01-06,\"\n,,,\"")) == ""
-  expect problem(files(excuses: "2,S1,2027-01-06,2027-01-06,\"\n,,,,\""))
+  expect problem(files(excuses: "2,S1,2027-01-06,2027-01-06,\"x\n,,,\"")) == ""
+  expect problem(files(excuses: "2,S1,2027-01-06,2027-01-06,\"x\n,,,,\""))
     .starts_with("excuses.csv line 3: a quote runs on")
 }
 
@@ -251,8 +253,8 @@ test "every row is kept, with its note, whatever its day" (rows: List<Written>) 
 
   files.departures = departures
   is_ambiguous = rows.any(row => {
-    has_row_inside(row.note, if row.kind is :excuse { 5 } else { 4 })
-      or row.amendments.any(amendment => has_row_inside(amendment.note, 9))
+    looks_like_rows(row.note, if row.kind is :excuse { 5 } else { 4 })
+      or row.amendments.any(amendment => looks_like_rows(amendment.note, 9))
   })
 
   if is_ambiguous {

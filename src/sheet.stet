@@ -27,8 +27,20 @@ pub fn Row.parsed<T: Owned>(self, column: Str, expected: Str, parse: fn(Str) -> 
   parse(cell) else fail BadRow { message: "{column} is \"{cell}\", but should be {expected}" }
 }
 
-// Two stray quotes, such as ditto marks, turn all that's between them into one cell, and that's
-// still valid CSV. What gives it away is that more than one of the lines has a row's `width`.
+const line_ends = ascii_set("\r\n")
+
+// A ditto mark is a quote that's alone in its cell. It's read as opening a quoted cell, which
+// swallows any rows up to the next quote, and has nothing before its first comma or line's end.
+fn has_ditto_mark(cells: [Text]) -> Bool {
+  cells.any(cell => {
+    end = cell.bytes.find_in(line_ends) else return false
+    (typed, _) = cell[..end].cut(',')
+    unicode.trim(typed).is_empty()
+  })
+}
+
+// Any two stray quotes turn all that's between them into one cell, and that's still valid CSV. What
+// may give it away is that more than one of the lines has a row's `width`.
 fn hides_a_row(cells: [Text], width: Size) -> Bool {
   cells.any(cell => cell.has('\n'))
     and cells.join(",").lines().count(line => line.count(",") + 1 >= width) > 1
@@ -53,7 +65,8 @@ fn next_filled(edit reader: csv.Reader) -> Bool {
   while reader.next() {
     invariant reader.remaining().size <= old reader.remaining().size
 
-    if reader.row.any(cell => not unicode.trim(cell).is_empty()) { return true }
+    is_filled = reader.row.any(cell => not unicode.trim(cell).is_empty())
+    if is_filled or has_ditto_mark(reader.row) { return true }
   }
 
   false
@@ -68,7 +81,7 @@ fn read_names(file: Str, edit reader: csv.Reader, columns: [Str]) -> List<Text> 
   }
 
   // If this line hides a row, its own width may be wrong.
-  if hides_a_row(reader.row, columns.size) {
+  if has_ditto_mark(reader.row) or hides_a_row(reader.row, columns.size) {
     fail BadFile { problems: ["{file} line {reader.line}: {stray_quote}"] }
   }
 
@@ -94,11 +107,11 @@ pub fn each_row(file: Str, text: Str, columns: [Str], handle: fn(Row) fails BadR
   // A row that's refused, or a line that isn't valid CSV, is never just skipped.
   claim if succeeds { offer never failed and csv.Reader.next never failed }
 
+  // `csv.named_reader` would refuse an empty row that has the wrong number of commas.
+  tidied = csv.repair(text, ',', csv.Leniency { trim_around_quotes: true })
+  var reader = csv.reader(tidied, ',')
   var problems = List<Text>()
   {
-    // `csv.named_reader` would refuse an empty row that has the wrong number of commas.
-    tidied = csv.repair(text, ',', csv.Leniency { trim_around_quotes: true })
-    var reader = csv.reader(tidied, ',')
     names = read_names(file, edit reader, columns)
     while next_filled(edit reader) {
       invariant csv.Reader.next never failed
@@ -106,6 +119,11 @@ pub fn each_row(file: Str, text: Str, columns: [Str], handle: fn(Row) fails BadR
 
       if is_heading(reader.row, columns) {
         problems.push("{file} line {reader.line}: this row repeats the column names, so remove it")
+        continue
+      }
+
+      if has_ditto_mark(reader.row) {
+        problems.push("{file} line {reader.line}: {stray_quote}")
         continue
       }
 
@@ -123,7 +141,13 @@ pub fn each_row(file: Str, text: Str, columns: [Str], handle: fn(Row) fails BadR
       }
     }
   } catch csv.ParseError(e) {
-    problems.push("{file} line {e.line}: {e.kind.message()}")
+    // A ditto mark can run on into a good quoted cell, whose line would then get the blame.
+    // `reader.row` holds the cells that were read before the error.
+    if has_ditto_mark(reader.row) {
+      problems.push("{file} line {reader.line}: {stray_quote}")
+    } else {
+      problems.push("{file} line {e.line}: {e.kind.message()}")
+    }
   }
 
   if not problems.is_empty() { fail BadFile { problems } }
