@@ -986,3 +986,44 @@ test "ditto marks can't lose an arrival or a student, though one is in a short r
     expect folder.code() == CommandResult { exit_code: 1, stderr }
   })
 }
+
+// The end of a warning about a time that may be on the 12-hour clock.
+const doubt = "before the morning opens at 05:45, so check it, and use the 24-hour clock"
+
+test "an afternoon's excuse typed from 1:00 to 3:30 excuses nothing, but is warned of"
+    with scenarios {
+  folder = Folder { excuses: ["E1,S1,2026-11-04 1:00,2026-11-04 3:30"] }
+
+  stdout = adas_report([
+    "  morning    P  present: arrived at 08:38",
+    "    arrival A1 at 08:38",
+    "  afternoon  U  unexcused absence: no arrival; no excuse from 13:00",
+  ])
+  stderr =
+    "attendance: warning: excuse E1 of student S1 starts at 01:00 and ends at 03:30, " + "{doubt}\n"
+  scenarios.run(main, autostart: false, () => {
+    expect folder.code() == CommandResult { stdout, stderr }
+  })
+}
+
+test "a correction effective at 2:00 still loses to one at 11:00, but is warned of" with scenarios {
+  folder = Folder {
+    arrivals: ["A1,S1,2026-11-04 09:40"],
+    corrections: [
+      "C1,arrival,A1,2026-11-04 11:00,change,2026-11-04 09:30,,",
+      "C2,arrival,A1,2026-11-04 2:00,change,2026-11-04 08:40,,",
+    ],
+  }
+
+  stdout = adas_report([
+    "  morning    U  unexcused absence: arrived at 09:30, after roll call closed at 09:15; no excuse from 08:45",
+    "    arrival A1 at 09:40, now at 09:30",
+    "      correction C1, effective 11:00: at 09:30 [applies]",
+    "      correction C2, effective 02:00: at 08:40 [overruled by C1]",
+    "  afternoon  U  unexcused absence: no arrival; no excuse from 13:00",
+  ])
+  stderr = "attendance: warning: correction C2 to arrival A1 is effective at 02:00, {doubt}\n"
+  scenarios.run(main, autostart: false, () => {
+    expect folder.code() == CommandResult { stdout, stderr }
+  })
+}
