@@ -13,12 +13,16 @@ type Hour = Int where -2 <= it <= 25
 
 // With so few effective times, ties are common. The last hasn't come yet.
 table Effective | hour: Int {
+  night_before  | -21
+  midnight      | 0
+  night         | 2
   early         | 7
   noon          | 12
   just_now      | 20
   future        | 21
 }
 
+const first_effective_hour = Effective.night_before.hour
 const as_of_hour = 20
 
 // The hour in the morning's opens column. At 0, no time is too early.
@@ -54,7 +58,7 @@ data Entry { pupil: Pupil, kind: Kind, span: Span, changes: List<Change> }
 // A later change in the list has a higher id.
 fn corrected(entry: Entry) -> Span? {
   var span: Span? = entry.span
-  for hour in 0..=as_of_hour {
+  for hour in first_effective_hour..=as_of_hour {
     for change in entry.changes {
       if change.effective.hour == hour { span = change.span }
     }
@@ -270,9 +274,16 @@ fn model_reason(entries: [Entry], half: Half, code: Str) -> Text {
 data Model {
   entries: List<Entry>,
   graces: Graces,
+  opens: Int,
   now_hour: Int,
   lines: List<Text> = [],
   warnings: Set<Text> = Set(),
+}
+
+fn Model.doubt(edit self, subject: Str) {
+  @warnings.add(
+    "{subject}, before the morning opens at {clock(@opens)}, so check it, and use the 24-hour clock"
+  )
 }
 
 // Lists an entry's changes in the order of their rows in the shuffled file.
@@ -283,7 +294,7 @@ fn Model.add_changes(edit self, number: Int, corrections_file: Str) {
     .filled_by(entry.changes.size, at => at)
     .sorted_by(at => corrections_file.find_bytes("\nC{first_id + at},") else panic("it has a row"))
   var winner = 0
-  for hour in 0..=as_of_hour {
+  for hour in first_effective_hour..=as_of_hour {
     winner = entry.changes.find_last_where(change => change.effective.hour == hour) else winner
   }
 
@@ -310,6 +321,12 @@ fn Model.add_changes(edit self, number: Int, corrections_file: Str) {
       @warnings.add(
         "correction {id} to {entry.kind.name} R{number} isn't in effect until "
           + "2027-01-06 {clock(change.effective.hour)}, so check its effective time"
+      )
+    }
+
+    if 1 <= change.effective.hour.floor_mod(24) < @opens {
+      @doubt(
+        "correction {id} to {entry.kind.name} R{number} is effective at {clock(change.effective.hour)}"
       )
     }
 
@@ -366,6 +383,21 @@ fn Model.check_departures(edit self, pupil: Pupil) {
   }
 }
 
+fn Model.check_excuse(edit self, number: Int) {
+  entry = @entries[number]
+  span = corrected(entry) else return
+  var times = List<Text>()
+  for hour in 1..@opens {
+    if hour == span.from { times.push("starts at {clock(hour)}") }
+    if hour == span.from + span.length { times.push("ends at {clock(hour)}") }
+  }
+
+  if times.is_empty() { return }
+  is_corrected = entry.changes.any(change => change.effective is not :future)
+  aside = if is_corrected { ", as corrected," } else { "" }
+  @doubt("excuse R{number} of student {entry.pupil.name}{aside} {times.join(" and ")}")
+}
+
 // A line for each arrival or departure that, as corrected, is on the day and before it opens.
 fn model_refusal(entries: [Entry], opens: Int) -> List<Text> {
   var lines = List<Text>()
@@ -389,7 +421,8 @@ fn model_refusal(entries: [Entry], opens: Int) -> List<Text> {
   lines
 }
 
-// The opening time decides whether there's a report, and has no say in what the report holds.
+// The opening time decides whether there's a report, and some warnings. It has no say in what the
+// report holds.
 fn expect_model_report(
   entries: [Entry],
   seed: u64,
@@ -399,13 +432,14 @@ fn expect_model_report(
   now_hour: Int = as_of_hour,
 ) {
   files = files_for(entries, seed)
-  problems = model_refusal(entries, opening else 3)
+  opens = opening else 3
+  problems = model_refusal(entries, opens)
   if not problems.is_empty() {
     expect printed(sessions(opening, carries, graces), files) fails BadFile { problems }
     return
   }
 
-  var model = Model { entries, graces, now_hour }
+  var model = Model { entries, graces, opens, now_hour }
   model.lines.push("Attendance for 2027-01-06, with the corrections in effect at 2027-01-06 20:00")
   for pupil in Pupil.all {
     model.lines.append(["", pupil.name])
@@ -414,6 +448,10 @@ fn expect_model_report(
     }
 
     model.check_departures(pupil)
+  }
+
+  for number, entry in entries {
+    if entry.kind is :excuse { model.check_excuse(number) }
   }
 
   if not List.filled_by(24, hour => has_record_at(entries, :arrival, hour)).has(true) {
@@ -483,6 +521,25 @@ test "a lone record at any hour is reported as the model says" {
     expect_model_report([entry_at(:departure, from)], 0, opening, carries, Graces {})
     for length in 1..=14 {
       expect_model_report([entry_at(:excuse, from, length)], 0, opening, carries, Graces {})
+    }
+  }
+}
+
+// A generated arrival before the opening time often stops the run before there are any warnings.
+test "a lone correction at any effective time is reported as the model says" {
+  (opening, kind) = (each<Opening?>(none, 0, 2, 4), each(Kind.all))
+  var versions: List<Span?> = [none]
+  for from in [-1, 0, 1, 3, 13, 25] {
+    for length in [1, 2, 14] { versions.push(Span { from, length }) }
+  }
+
+  for original in versions {
+    span = original else continue
+    for effective in Effective.all {
+      for version in versions {
+        entry = Entry { pupil: :ann, kind, span, changes: [Change { effective, span: version }] }
+        expect_model_report([entry], 0, opening, false, Graces {})
+      }
     }
   }
 }

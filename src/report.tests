@@ -191,3 +191,33 @@ test "no name or note can add a line" (text: Text) {
   expect report_on(Student { id: text, name: "a\nb{text}", arrivals: [arrival] }).text.lines().size
     == 6
 }
+
+// Returns the warnings that say to use the 24-hour clock, when the morning opens at 05:45.
+fn doubts_about(excuse: Record<Period>) -> List<Text> {
+  warnings = report_on(Student { id: "S1", name: "Ada", excuses: [excuse] }).warnings
+  warnings.keys().filter(warning => warning.contains("24-hour clock"))
+}
+
+test "a time is doubtful from a second after midnight until a second before the morning opens" {
+  (clock, is_doubtful) = each(
+    ("00:00", false),
+    ("00:00:01", true),
+    ("05:44:59", true),
+    ("05:45", false),
+    ("23:59:59", false),
+  )
+  date = each("1969-12-30", "2027-01-05", "2027-01-06", "2027-01-07", "9999-12-30")
+  moment = "{date} {clock}"
+  for original in [period("1900-01-01 12:00", moment), period(moment, "9999-12-31 12:00")] {
+    doubts = doubts_about(Record { id: "E1", original })
+    expect doubts.size == if is_doubtful and date == "2027-01-06" { 1 } else { 0 }
+    expect doubts.all(doubt => doubt.contains("E1") and doubt.contains(" at {clock},"))
+  }
+
+  // Both sessions list this correction.
+  canceled = Correction<Period> { id: "C1", effective: when(moment), value: none }
+  doubts =
+    doubts_about(Record { id: "E1", original: period("08:00", "16:00"), corrections: [canceled] })
+  expect doubts.size == if is_doubtful { 1 } else { 0 }
+  expect doubts.all(doubt => doubt.contains("C1") and doubt.contains(" {clock},"))
+}
