@@ -18,8 +18,8 @@
 5. An excuse counts only for the sessions that it covers.
 6. No record is silently dropped: if one can't be understood, no codes are printed.
 7. No codes are printed for a day while one of its arrivals or departures, as corrected, is before
-   the morning opens. The opening time has no other effect: it changes no code, and no listing of a
-   record.
+   the morning opens. Otherwise the opening time only decides which times are warned of as doubtful,
+   and those warnings change no code, no listed record and no exit code.
 8. Nobody is present or late for a session if they left by its start and weren't back by the close
    of roll call.
 9. A morning arrival only carries to the afternoon if `carry_over` is `yes`, and not if the student
@@ -48,6 +48,8 @@
   stands on another day, even if it was written there and the correction to move it doesn't apply.
 - A departure is warned of if no arrival, as corrected, is on the same day and at or before it. So a
   second departure after one arrival isn't warned of, and nor is one that's canceled.
+- An excuse whose `from` and `to` are both doubtful gets one warning, which gives both times.
+- A listed correction's doubtful effective time is warned of even if it lost, or isn't in effect yet.
 - A tie is only warned of if its record is listed, and it's between the winner and another.
 - `--as-of` doesn't choose the day: without `--date`, that's still today.
 - Students are printed in their file's order. Ids are case-sensitive, and unique within their file.

@@ -129,6 +129,18 @@ five past one is, no codes are printed, and each one is named. Mend its row, or 
 that changes or cancels it: it's judged as it stands after the corrections in effect at `--as-of`.
 One exactly at the opening time is fine, and so is an early one on another day.
 
+In an excuse or an effective time, such a time may be meant, so it's used as typed, and the exit
+code stays 0. A time is *doubtful* if it's after midnight and before the opening time. There's one
+warning on standard error, with the id and the time, for each:
+
+- excuse, listed or not, whose `from` or `to` is a doubtful time on the day being coded. It's judged
+  as it stands after the corrections in effect, so a canceled one gets no warning.
+- listed correction whose `effective` is a doubtful time on any day.
+
+**A `to` at `00:00` leaves that day out, with no warning.** An excuse to `2027-01-06 00:00` ends as
+the 6th begins. To include the 6th, write the date alone, and check that your spreadsheet saves it
+that way.
+
 **A mistyped time that falls after the opening time can't be noticed.** If the morning opens at
 05:45, then `6:10` typed for ten past six in the evening counts as present in the morning. So set
 `opens` as late as is true.
@@ -189,7 +201,7 @@ Only tested:
 - **Putting the report together.** That's giving each student both lines, each with the right
   session's mark and the school's code for it, and a line for each chosen record. It's also all the
   wording, including when a reason says "within the grace period".
-- **The warnings.** That's making the four kinds that aren't about ties, and printing any of them.
+- **The warnings.** That's making the six kinds that aren't about ties, and printing any of them.
 - **The options and the exit codes.** That's using `--date` and `--as-of`, and exiting with 2 for a
   wrong option or a file that can't be read.
 

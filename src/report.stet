@@ -15,6 +15,7 @@ pub type Report {
   pub readonly text: Text = "",
   pub readonly warnings: Set<Text> = Set(),
   date: Date,
+  opens: Time,
   as_of: Time,
   now: Time,
 }
@@ -94,6 +95,17 @@ fn future_warning(kind: Str, record: Str, correction: Str, effective: Time) -> T
     + "so check its effective time"
 }
 
+// Whether the time, on whichever day it is, may be an afternoon's that was typed on the 12-hour
+// clock. Midnight isn't, since that's what a date alone means.
+fn is_doubtful(moment: Time, opens: Time) -> Bool {
+  0 < wall_clock.seconds_since_midnight(moment) < wall_clock.seconds_since_midnight(opens)
+}
+
+fn before_opening(opens: Time, date: Date) -> Text {
+  "before the morning opens at {wall_clock.show(opens, date)}, "
+    + "so check it, and use the 24-hour clock"
+}
+
 // Lists the record as it was first written, what it says now, and its corrections.
 fn Report.add_record<T: Copy + Equal>(
   edit self,
@@ -140,6 +152,13 @@ fn Report.add_corrections<T: Equal>(edit self, kind: Str, record: Record<T>, sho
     // One that only waits because `as_of` looks back is no sign of a mistyped date.
     if correction.effective > max(@now, @as_of) {
       @warnings.add(future_warning(kind, record.id, correction.id, correction.effective))
+    }
+
+    if is_doubtful(correction.effective, @opens) {
+      @warnings.add(
+        "correction {correction.id} to {kind} {record.id} is effective at "
+          + "{wall_clock.show(correction.effective, @date)}, {before_opening(@opens, @date)}"
+      )
     }
   }
 }
@@ -216,6 +235,26 @@ fn Report.check_departures(edit self, day: Day, student: Student) {
   }
 }
 
+// This looks at all of a student's excuses, since one that's typed as 1:00 to 3:30 isn't listed.
+fn Report.check_excuses(edit self, day: Day, student: Student) {
+  for record in student.excuses {
+    excuse = record.current(@as_of) else continue
+    var doubts = List<Text>()
+    for (verb, moment) in [("starts", excuse.from), ("ends", excuse.to)] {
+      if day.span.has(moment) and is_doubtful(moment, @opens) {
+        doubts.push("{verb} at {wall_clock.show(moment, @date)}")
+      }
+    }
+
+    if doubts.is_empty() { continue }
+    aside = if record.winner(@as_of) is none { "" } else { ", as corrected," }
+    @warnings.add(
+      "excuse {record.id} of student {student.id}{aside} {doubts.join(" and ")}, "
+        + before_opening(@opens, @date)
+    )
+  }
+}
+
 // Whether any of the records, as corrected, is on this day and before the morning opens.
 spec fn has_early(times: [Record<Time>], day: Day, as_of: Time) -> Bool {
   any record in times {
@@ -251,9 +290,7 @@ fn early_problems(
 
     problems.push(
       "{file}: {kind} {record.id} of student {student} "
-        + "{verb} {wall_clock.show(moment, date)}, "
-        + "before the morning opens at {wall_clock.show(day.opens, date)}, "
-        + "so check it, and use the 24-hour clock"
+        + "{verb} {wall_clock.show(moment, date)}, {before_opening(day.opens, date)}"
     )
   }
 
@@ -290,7 +327,7 @@ pub fn write(school: School, students: [Student], as_of: Time, now: Time) -> Rep
 
   refuse_early_times(school.day, students, as_of)
   date = wall_clock.date_of(school.day.span.from)
-  var report = Report { date, as_of, now }
+  var report = Report { date, opens: school.day.opens, as_of, now }
   report.check_day(school.day, students)
   report.add_line(
     "Attendance for {date}, with the corrections in effect at {wall_clock.show(as_of)}"
@@ -300,6 +337,7 @@ pub fn write(school: School, students: [Student], as_of: Time, now: Time) -> Rep
     report.add_line("{student.id} {student.name}".trim_end())
     for session in Session.all { report.add_session(school, student, session) }
     report.check_departures(school.day, student)
+    report.check_excuses(school.day, student)
   }
 
   report

@@ -47,6 +47,8 @@ pub fn parse_end(text: Str) -> Time? {
 
 pub fn date_of(moment: Time) -> Date { time.date(Moment.from_seconds(moment)) }
 
+pub fn seconds_since_midnight(moment: Time) -> Int { moment.floor_mod(seconds_per_day) }
+
 // Leaves out the date if it's `today`, and the seconds if they're zero.
 pub fn show(moment: Time, today: Date? = none) -> Text {
   clock = time.time_of_day(Moment.from_seconds(moment))
