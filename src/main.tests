@@ -1027,3 +1027,19 @@ test "a correction effective at 2:00 still loses to one at 11:00, but is warned 
     expect folder.code() == CommandResult { stdout, stderr }
   })
 }
+
+test "a code that's shared by an absence and a child who came stops the run" with scenarios {
+  sessions = """
+    session,starts,roll_closes,ends,present,late,excused,unexcused
+    morning,08:45,09:15,12:00,P,L,E,U
+    afternoon,13:00,13:15,15:30,P,L,E,L
+
+    """
+  folder = Folder { whole_files: [("sessions.csv", sessions)] }
+
+  stderr = "attendance: sessions.csv line 3: \"L\" is the code both for an absence and for "
+    + "present or late, so change one\n"
+  scenarios.run(main, autostart: false, () => {
+    expect folder.code() == CommandResult { exit_code: 1, stderr }
+  })
+}
