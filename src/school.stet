@@ -14,7 +14,9 @@ const columns: [Str] = [
 // Unless the school says otherwise, the morning opens this long before it starts.
 const default_seconds_open = 3 * 60 * 60
 
-data Codes { present: Text, late: Text, excused: Text, unexcused: Text }
+type Codes { present: Text, late: Text, excused: Text, unexcused: Text }
+  claim @present != @excused and @present != @unexcused
+  claim @late != @excused and @late != @unexcused
 
 // Each session has its own codes, since many registers show "present" as / and then \.
 pub type School { pub readonly day: Day, morning_codes: Codes, afternoon_codes: Codes }
@@ -27,6 +29,18 @@ pub fn School.code(self, session: Session, mark: Mark) -> Text {
     :excused => codes.excused
     :unexcused => codes.unexcused
   }
+}
+
+// Within a session, no absent child gets the same code as one who's present or late.
+pub proof fn absences_have_their_own_codes(
+  school: School,
+  session: Session,
+  came: Mark,
+  absent: Mark,
+) {
+  require came is :present | :late, absent is :excused | :unexcused
+
+  claim school.code(session, came) != school.code(session, absent)
 }
 
 fn read_time(row: Row, column: Str, date: Date) -> Time {

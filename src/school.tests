@@ -126,3 +126,29 @@ test "a grace that isn't 0 to 60, in digits alone, is refused" {
   expect problem_after(sessions_csv, with_grace(cell, "")) == "sessions.csv line 2: {problem}"
   expect problem_after(sessions_csv, with_grace("", cell)) == "sessions.csv line 3: {problem}"
 }
+
+// The other session's codes are P, P, A and A, so it's never compared with this one.
+test "a row is refused just if an absence shares a code with present or late" {
+  session = each(Session.all)
+  choices = ["P", "p", "A"]
+  codes: List<Str> = [each(choices), each(choices), each(choices), each(choices)]
+  (morning, afternoon) = if session is :morning {
+    (codes.join(","), "P,P,A,A")
+  } else {
+    ("P,P,A,A", codes.join(" , "))
+  }
+
+  text = sessions_csv.replace("AM,L,E,U", morning).replace("PM,l,e,u", afternoon)
+  if Set.of(codes[..2]).has_any(Set.of(codes[2..])) {
+    problem = problem_after(sessions_csv, text)
+    expect problem.starts_with("sessions.csv line {Int(session) + 2}: ")
+    expect problem.contains("both for an absence and for present or late")
+  } else {
+    school = read(text, today())
+    expect Mark.all.map(mark => school.code(session, mark)).join(",") == codes.join(",")
+  }
+}
+
+test "codes that the report would print alike count as shared" {
+  expect problem_after("AM,L,E,U", "P\u{1},L,E,P\u{2}").starts_with("sessions.csv line 2: ")
+}
