@@ -31,11 +31,13 @@
     session's code, and departures, the time missed and the default opening time are still reckoned
     from the start.
 13. A ditto mark never makes a row vanish from a run that prints codes.
+14. Within a session, no absent child gets the same code as one who's present or late.
 
 ## Other rules that a user would notice
 - An excuse doesn't change a late or present mark. It's still listed beside it.
 - Excuses that touch or overlap add up. One that ends at 10:30 covers an arrival at exactly 10:30.
 - Seconds count: with a start at 08:45 and no grace, 08:45:01 is late. Fractions are refused.
+- Codes are compared as they're printed, so all control characters in them count as the same.
 - A grace may have leading zeros, as in `05`.
 - Roll call closes at or after its session's start, and before its end. Sessions can't overlap.
 - Times have no zone, so the hour that repeats when clocks go back can't be told apart.

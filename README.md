@@ -44,6 +44,9 @@ To record who went home, add a sixth, departures.csv.
 - Times are the school's own, written `08:45` in sessions.csv and `2027-01-06 08:45` elsewhere.
   Use the 24-hour clock: `1:05` is at night. Seconds are optional. A date alone means the start of
   that day in `from` and `effective`, and its end in `to`.
+- A session's row is a mistake if its `present` or `late` code is also its `excused` or `unexcused`
+  code. Present and late may share a code, and so may the two absences. Letter case counts, and the
+  two sessions aren't compared.
 - `opens` is the morning's opening time, at or before its start. Leave the afternoon's cell empty.
   Without one, the morning opens three hours before it starts, but not before midnight.
 - `grace` is each session's [grace period](#a-grace-period): a whole number of minutes from 0 to 60,
@@ -166,6 +169,7 @@ Proved of the marks, for any records once they've been read and corrected:
 - A session's grace can only turn its own late marks into present ones. It never changes the other
   session's mark.
 - An excuse that lies outside a session never changes that session's mark.
+- Within a session, neither kind of absence has the same code as present or late.
 - The times behind a reason are right. "Arrived at" is the session's first arrival that isn't
   undone. If it has arrivals and all are undone, "left at" is the last departure by its start.
   "No excuse from" is the first moment that the student missed with no excuse.

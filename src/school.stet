@@ -1,4 +1,5 @@
 // Reads the school's session times and codes.
+import printf
 import time { Date }
 import ./marks { Mark }
 import ./sheet { BadFile, BadRow, Row }
@@ -93,13 +94,21 @@ fn refuse_value(row: Row, column: Str, session: Session) {
   }
 }
 
+// Returns the code as the report prints it, so that two which differ here differ there too.
+fn read_code(row: Row, column: Str) -> Text { printf.replace_control_chars(row.required(column)) }
+
 fn read_codes(row: Row) -> Codes {
-  Codes {
-    present: row.required("present"),
-    late: row.required("late"),
-    excused: row.required("excused"),
-    unexcused: row.required("unexcused"),
+  (present, late) = (read_code(row, "present"), read_code(row, "late"))
+  (excused, unexcused) = (read_code(row, "excused"), read_code(row, "unexcused"))
+  for code in [present, late] {
+    if code == excused or code == unexcused {
+      fail BadRow {
+        message: "\"{code}\" is the code both for an absence and for present or late, so change one",
+      }
+    }
   }
+
+  Codes { present, late, excused, unexcused }
 }
 
 fn bad_file(message: Str) -> BadFile { BadFile { problems: ["{file}: {message}"] } }
