@@ -1043,3 +1043,26 @@ test "a code that's shared by an absence and a child who came stops the run" wit
     expect folder.code() == CommandResult { exit_code: 1, stderr }
   })
 }
+
+test "an accented letter doesn't make a shorter id win a tie" with scenarios {
+  folder = Folder {
+    arrivals: ["A1,S1,2026-11-04 09:40"],
+    corrections: [
+      "ÉB9,arrival,A1,2026-11-04 11:00,change,2026-11-04 09:30,,",
+      "JB10,arrival,A1,2026-11-04 11:00,change,2026-11-04 08:40,,",
+    ],
+  }
+
+  stdout = adas_report([
+    "  morning    P  present: arrived at 08:40",
+    "    arrival A1 at 09:40, now at 08:40",
+    "      correction ÉB9, effective 11:00: at 09:30 [lost a tie to JB10]",
+    "      correction JB10, effective 11:00: at 08:40 [applies]",
+    "  afternoon  U  unexcused absence: no arrival; no excuse from 13:00",
+  ])
+  stderr = "attendance: warning: corrections ÉB9 and JB10 to arrival A1 disagree and have the same "
+    + "effective time, so the higher id, JB10, was used\n"
+  scenarios.run(main, autostart: false, () => {
+    expect folder.code() == CommandResult { stdout, stderr }
+  })
+}

@@ -47,3 +47,17 @@ test "the highest id wins a tie" {
   expect outcome_of(record, "C9") == :lost_tie("C10")
   expect outcome_of(record, "C8") == :repeats("C10")
 }
+
+test "in a tie, each code point is one character, and ids of one length go by their characters" {
+  (lower, higher) = each(
+    ("ÉB9", "JB10"),
+    ("\u{1f600}", "10"),
+    ("É9", "E\u{301}9"),
+    ("AÉÉ", "BAA"),
+    ("ZB9", "ÉB9"),
+    ("\u{ff21}", "\u{1f600}"),
+  )
+  record = arrival_at_ten([change(lower, "11:00", "09:00"), change(higher, "11:00", "08:40")])
+  expect record.current(when("16:00")) == when("08:40")
+  expect outcome_of(record, lower) == :lost_tie(higher)
+}
