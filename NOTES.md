@@ -44,6 +44,7 @@
 - A correction replaces the record's whole value, and a later one can undo a cancellation. A
   correction can't itself be corrected: add another with a later effective time.
 - In a tie, the longer id is the higher, and ids of one length are compared character by character.
+  Each Unicode code point counts as one character.
 - `--as-of` only selects corrections. Every arrival, departure and excuse in the files is used.
 - A record is listed under each session that it, or any correction to it, falls in.
 - With `yes`, the afternoon calls a listed arrival or departure "outside this session" whenever it

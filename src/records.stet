@@ -9,7 +9,7 @@ pub data Record<T> { id: Text, original: T, note: Text = "", corrections: List<C
 
 // The highest id breaks a tie. A longer id is higher, so that C10 beats C9.
 fn Correction.outranks(self, other: Correction<T>) -> Bool {
-  (@effective, @id.size, @id[..]) > (other.effective, other.id.size, other.id[..])
+  (@effective, @id.char_count(), @id[..]) > (other.effective, other.id.char_count(), other.id[..])
 }
 
 // Whether the correction is in effect, and no other in effect is later, or ties with a higher id.
@@ -17,8 +17,8 @@ spec fn wins<T>(record: Record<T>, correction: Correction<T>, as_of: Time) -> Bo
   correction.effective <= as_of and every other in record.corrections {
     not correction.effective < other.effective <= as_of
       and if other.effective == correction.effective {
-        other.id.size < correction.id.size
-          or (other.id.size == correction.id.size and other.id <= correction.id)
+        other.id.char_count() < correction.id.char_count()
+          or (other.id.char_count() == correction.id.char_count() and other.id <= correction.id)
       }
   }
 }
