@@ -1066,3 +1066,30 @@ test "an accented letter doesn't make a shorter id win a tie" with scenarios {
     expect folder.code() == CommandResult { stdout, stderr }
   })
 }
+
+test "an extra column is ignored, though its name has a line break" with scenarios {
+  sessions = """
+    session,starts,roll_closes,ends,present,late,excused,unexcused
+    morning,08:45,09:15,12:00,P,P,A,A
+    afternoon,13:00,13:15,15:30,P,P,A,A
+
+    """
+  students = """
+    id,name,"Parent
+    phone",class
+    S1,Ada Novak,"Mum, 555 0101
+    Dad, 555 0102",4B
+
+    """
+  folder = Folder {
+    arrivals: ["A1,S1,2026-11-04 08:50"],
+    whole_files: [("sessions.csv", sessions), ("students.csv", students)],
+  }
+
+  stdout = adas_report([
+    "  morning    P  late: arrived at 08:50, after the start at 08:45",
+    "    arrival A1 at 08:50",
+    "  afternoon  A  unexcused absence: no arrival; no excuse from 13:00",
+  ])
+  scenarios.run(main, autostart: false, () => { expect folder.code() == CommandResult { stdout } })
+}
