@@ -263,3 +263,39 @@ test "the bad rows after two ditto marks are reported too" {
   expect problems("name,age\nAnn,\"\n\"\nBo,\n")
     == ["ages.csv line 2: {stray_quote}", "ages.csv line 4: the age column is empty"]
 }
+
+// An extra column's name, as a spreadsheet saves it. A number goes after it, to make it unique.
+table ExtraName | text: Str {
+  plain         | "class"
+  with_comma    | "town, county"
+  two_lines     | "Parent\nphone"
+  two_crlf      | "Parent \r\n phone"
+  three_lines   | "Typed\n\nby"
+}
+
+test "columns whose names have line breaks are ignored, wherever they are" (
+  extras: List<ExtraName>,
+  seed: u64,
+) {
+  var columns: List<(Text, Text)> = [("name", "Ann"), ("age", "7")]
+  for at, extra in extras { columns.push(("\"{extra.text}{at}\"", "x")) }
+  var rng = random.new(seed)
+  rng.shuffle(edit columns)
+  heading = columns.map(column => column.0).join(",") + "\n"
+  row = columns.map(column => column.1).join(",") + "\n"
+
+  expect ages(heading) == []
+  expect ages(heading + row + row) == [("Ann", 7), ("Ann", 7)]
+  expect problems(heading + row.replace("Ann", ""))
+    == ["ages.csv line {heading.count("\n") + 1}: the name column is empty"]
+}
+
+test "a name with a line break is still refused if it begins like a ditto mark, or hides a row" {
+  name = each("\nphone", " \nphone", "note\nS1,Ann,x")
+  expect problems_of_any_rows("id,name,\"{name}\"\nS2,Bo,x\n") == [runs_on_at(1)]
+}
+
+test "a line break in a name with no comma doesn't count against a name that has both" {
+  extras = each("\"Parent\nphone\",class,\"Town,\ncounty\"", "\"Town,\ncounty\",\"Parent\nphone\"")
+  expect problems_of_any_rows("id,name,{extras}\n") == []
+}
