@@ -63,6 +63,8 @@
 - In the rule for ditto marks, tabs and no-break spaces count as spaces, and a CR alone ends a line.
   It also applies to a row that's otherwise empty. A quote that's never closed is named by its own
   line.
+- For a column's name that has both a line break and a comma, "enough commas to be a row" goes by
+  the file's required columns.
 - In any file, a row repeats the column names if each required column's name is one of its cells,
   in any order, whatever else it holds.
 - A bad row stops the run even if it's for another day. The bad rows of the first file that has any

@@ -65,13 +65,18 @@ rows between them. So a quoted cell of several lines is a mistake, named by its 
 
 - only spaces, or nothing, stand between its opening quote and the next comma or line's end, as with
   a ditto mark. So a note can't begin with a line break.
-- two of its row's lines each have enough commas to be a row.
+- two of its row's lines each have enough commas to be a row. This doesn't count a line break in a
+  column's name that holds no comma, so `Parent phone` on two lines is fine.
 
 **Two stray quotes can still pass unnoticed, and lose the rows from the first to the second.** The
 first has to begin a cell that has something else in it, as in `"bus` or `" again`, and the second
 has to end a cell on a later line, as `bus"` or a ditto mark does. They pass if at most one of the
 lines has enough commas to be a row, as when a row is short of cells. That looks just like a good
 cell of several lines, so type every row in full.
+
+A quote before the last column's name, with another after the first cell of the next line, looks
+like a name with a line break. That passes too, and loses the row, if it's the file's only one. With
+more rows, they have too few cells, unless further stray quotes join them up to the same width.
 
 ## How a code is chosen
 

@@ -46,6 +46,13 @@ fn hides_a_row(cells: [Text], width: Size) -> Bool {
     and cells.join(",").lines().count(line => line.count(",") + 1 >= width) > 1
 }
 
+// A line break in a name that holds no comma is just how the name was wrapped, so it's never held
+// against the heading. Joining those lines widens them, so it can only clear a heading.
+fn heading_hides_a_row(names: [Text], width: Size) -> Bool {
+  unwrapped = names.map(name => if name.has(',') { name } else { name.replace("\n", " ") })
+  hides_a_row(names, width) and hides_a_row(unwrapped, width)
+}
+
 const stray_quote =
   "a quote runs on into what looks like another row, so remove it, or put its cell on one line"
 
@@ -81,7 +88,7 @@ fn read_names(file: Str, edit reader: csv.Reader, columns: [Str]) -> List<Text> 
   }
 
   // If this line hides a row, its own width may be wrong.
-  if has_ditto_mark(reader.row) or hides_a_row(reader.row, columns.size) {
+  if has_ditto_mark(reader.row) or heading_hides_a_row(reader.row, columns.size) {
     fail BadFile { problems: ["{file} line {reader.line}: {stray_quote}"] }
   }
 

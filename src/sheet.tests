@@ -296,6 +296,11 @@ test "a name with a line break is still refused if it begins like a ditto mark, 
 }
 
 test "a line break in a name with no comma doesn't count against a name that has both" {
-  extras = each("\"Parent\nphone\",class,\"Town,\ncounty\"", "\"Town,\ncounty\",\"Parent\nphone\"")
-  expect problems_of_any_rows("id,name,{extras}\n") == []
+  (wrapped, both) = ("\"Parent\nphone\"", "\"Town,\ncounty\"")
+  columns = ["id", "student", "time"]
+  expect problems_of_any_rows("id,name,{wrapped},class,{both}\n") == []
+  expect each_row("a.csv", "id,student,time,{both},{wrapped},class\n", columns, _ => {}) succeeds
+
+  // Here the name that has both is at fault by itself, since its second line is as wide as a row.
+  expect problems_of_any_rows("id,name,{both},{each(wrapped, "class")}\n") == [runs_on_at(1)]
 }
