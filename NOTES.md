@@ -1,10 +1,12 @@
 # Notes
 
 ## Open questions
-- What should a grace that runs past the close of roll call do? The ticket for grace makes anyone
-  within it present, but SPEC.md keeps absent anyone who turns up after the close. For now the close
-  wins (rule 2), and the row is accepted. So with a start at 13:00, a close at 13:15 and a grace of
-  20, 13:15 is present, 13:16 is absent, and nobody is late. Should such a row be refused instead?
+- Should more stray quotes be refused, at the cost of some good files? Two kinds can lose a row,
+  against rule 6, and README.md's "Stray quotes" describes both. They're accepted for now, since
+  they look just like cells that the owner wants read.
+  - A cell such as `"bus`, closed by a later quote, when a row is short. That later quote may be a
+    ditto mark, so rule 13 only covers a ditto mark that opens the cell.
+  - A heading whose last name swallows the first cell of the file's only row.
 
 ## Rules that must always hold
 1. Every student gets one code for the morning and one for the afternoon, each printed with the

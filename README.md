@@ -108,8 +108,9 @@ of 5, an arrival at 08:50 is present, and one at 08:50:01 is late. The reason sa
 The start itself doesn't move. Departures, the time missed and the default opening time are still
 reckoned from it.
 
-**A grace stops when roll call closes.** With a start at 13:00, a close at 13:15 and a grace of 20, a
-child who arrives at 13:16 is absent. To allow the whole 20 minutes, move `roll_closes` too.
+**A grace stops when roll call closes.** A longer one isn't refused. With a start at 13:00, a close at
+13:15 and a grace of 20, a child who arrives at 13:16 is absent. To allow the whole 20 minutes, move
+`roll_closes` too.
 
 ## Signing in once
 

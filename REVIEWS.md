@@ -1,5 +1,8 @@
 # Reviews
 
+Each review tells of the program as it was then. The four bugs below have since been mended, the
+12-hour clock in an excuse or an effective time is warned of, and the question on grace is settled.
+
 ## 2027-01-06, at 7f9ba17
 
 ### Bug: two ditto marks can still lose a row, if the first is in a short row
