@@ -54,7 +54,7 @@
 - A departure is warned of if no arrival, as corrected, is on the same day and at or before it. So a
   second departure after one arrival isn't warned of, and nor is one that's canceled.
 - An excuse whose `from` and `to` are both doubtful gets one warning, which gives both times.
-- A listed correction's doubtful effective time is warned of even if it lost, or isn't in effect yet.
+- A listed correction's doubtful effective time is warned of even if it lost, or is still waiting.
 - A tie is only warned of if its record is listed, and it's between the winner and another.
 - `--as-of` doesn't choose the day: without `--date`, that's still today.
 - Students are printed in their file's order. Ids are case-sensitive, and unique within their file.

@@ -46,8 +46,8 @@ fn hides_a_row(cells: [Text], width: Size) -> Bool {
     and cells.join(",").lines().count(line => line.count(",") + 1 >= width) > 1
 }
 
-// A line break in a name that holds no comma is just how the name was wrapped, so it's never held
-// against the heading. Joining those lines widens them, so it can only clear a heading.
+// A line break in a name that holds no comma is just how the name was wrapped. Taking it out can
+// join two short lines into a wide one, so the heading has to look wrong both with and without it.
 fn heading_hides_a_row(names: [Text], width: Size) -> Bool {
   unwrapped = names.map(name => if name.has(',') { name } else { name.replace("\n", " ") })
   hides_a_row(names, width) and hides_a_row(unwrapped, width)
