@@ -1,39 +1,29 @@
 # Notes
 
-## Open questions
-- Should more stray quotes be refused, at the cost of some good files? Two kinds can lose a row,
-  against rule 6, and README.md's "Stray quotes" describes both. They're accepted for now, since
-  they look just like cells that the owner wants read.
-  - A cell such as `"bus`, closed by a later quote, when a row is short. That later quote may be a
-    ditto mark, so rule 13 only covers a ditto mark that opens the cell.
-  - A heading whose last name swallows the first cell of the file's only row.
-
 ## Rules that must always hold
 1. Every student gets one code for the morning and one for the afternoon, each printed with the
    records behind it.
-2. A student who turns up after roll call closes stays absent for that session, whatever its grace,
-   and one who turns up by then is never marked absent. The one exception is rule 8. A morning
-   arrival is only turning up for the afternoon if it carries (rule 9).
-3. No arrival or departure from the morning's end onward changes the morning's code.
-4. Of the corrections to a record that are in effect, the one with the latest effective time wins,
+2. A student is present or late for a session just if they turn up for it by the close of roll call,
+   whatever its grace. One who left by its start has to be back by that close.
+3. A morning arrival only counts as turning up for the afternoon if `carry_over` is `yes`, and not
+   if the student arrives in the afternoon, before its end, with no departure between the two. With
+   `yes`, no codes are printed without departures.csv.
+4. No arrival or departure from a session's end onward changes that session's code.
+5. A session's grace only turns its own late marks into present ones. Departures, the time missed
+   and the default opening time are reckoned from the start.
+6. An excuse counts only for the sessions that it covers. An absence is only excused if all the time
+   missed is, including the time after a departure.
+7. Of the corrections to a record that are in effect, the one with the latest effective time wins,
    whenever it was typed in.
-5. An excuse counts only for the sessions that it covers.
-6. No record is silently dropped: if one can't be understood, no codes are printed.
-7. No codes are printed for a day while one of its arrivals or departures, as corrected, is before
-   the morning opens. Otherwise the opening time only decides which times are warned of as doubtful,
-   and those warnings change no code, no listed record and no exit code.
-8. Nobody is present or late for a session if they left by its start and weren't back by the close
-   of roll call.
-9. A morning arrival only carries to the afternoon if `carry_over` is `yes`, and not if the student
-   arrives in the afternoon, before its end, with no departure between the two. With `yes`, no codes
-   are printed without departures.csv.
-10. An absence is only excused if all the time missed is, including the time after a departure.
-11. No arrival or departure from the afternoon's end onward changes any code.
-12. A session's grace only turns its own late marks into present ones. It never changes the other
-    session's code, and departures, the time missed and the default opening time are still reckoned
-    from the start.
-13. A ditto mark never makes a row vanish from a run that prints codes.
-14. Within a session, no absent child gets the same code as one who's present or late.
+8. Within a session, no absent child gets the same code as one who's present or late.
+9. No record is silently dropped: if one can't be understood, or a ditto mark could swallow it, no
+   codes are printed. The known limit is two kinds of stray quote that look just like good cells, so
+   they pass and can lose a row. README.md describes them under "Stray quotes".
+   - A cell such as `"bus` is closed by a later quote, even a ditto mark, and a row is short.
+   - The last name in a heading swallows the first cell of the file's only row.
+10. No codes are printed for a day while one of its arrivals or departures, as corrected, is before
+    the morning opens. Otherwise the opening time only decides which times are warned of as
+    doubtful, and those warnings change no code, no listed record and no exit code.
 
 ## Other rules that a user would notice
 - An excuse doesn't change a late or present mark. It's still listed beside it.
