@@ -1,6 +1,95 @@
 // These tests run the real main on a simulated machine, which has the example's files in school/.
 import server/scenarios { CommandResult, read_file, remove_file, run_command, write_file }
 
+const pupils: [Str] = [
+  "S1,Ada Novak", "S2,Ben Okafor", "S3,Chloe Tan", "S4,Dev Patel", "S5,Eve Ward",
+]
+
+// A change to the file of that name, for what a Folder's other fields can't say.
+pub type Edit = add_row(Str, Str) | write(Str, [u8]) | remove(Str)
+
+// A school's 2026-11-04, as the rows of each file. Its students are the first few `pupils`.
+pub data Folder {
+  opens: (Str, Str)? = none,       // the morning's cell and the afternoon's, if there's the column
+  carry_over: (Str, Str)? = none,  // likewise
+  grace: (Str, Str)? = none,       // likewise
+  morning_closes: Str = "09:15",
+  students: Size = 1,
+  arrivals: List<Str> = ["A1,S1,2026-11-04 08:38"],
+  departures: List<Str>? = none,
+  excuses: List<Str> = [],
+  corrections: List<Str> = [],
+  edits: List<Edit> = [],
+  as_of: Str = "16:00",
+  clock: Str = "2027-03-01T09:00",  // the machine's, in UTC
+}
+
+fn write_rows(name: Str, heading: Str, rows: [Str]) {
+  write_file("school/{name}", "{heading}\n{rows.map(row => "{row}\n").join("")}")
+}
+
+fn Folder.write_sessions(self) {
+  var heading = "session,starts,roll_closes,ends,present,late,excused,unexcused"
+  var morning = "morning,08:45,{@morning_closes},12:00,P,L,E,U"
+  var afternoon = "afternoon,13:00,13:15,15:30,P,L,E,U"
+  for (column, cells) in [("opens", @opens), ("carry_over", @carry_over), ("grace", @grace)] {
+    (first, second) = cells else continue
+    heading.add(",{column}")
+    morning.add(",{first}")
+    afternoon.add(",{second}")
+  }
+
+  write_rows("sessions.csv", heading, [morning, afternoon])
+}
+
+fn Folder.write_files(self) {
+  @write_sessions()
+  write_rows("students.csv", "id,name", pupils[..@students])
+  write_rows("arrivals.csv", "id,student,time", @arrivals)
+  if @departures is some(rows) { write_rows("departures.csv", "id,student,time,note", rows) }
+  write_rows("excuses.csv", "id,student,from,to", @excuses)
+  write_rows("corrections.csv", "id,kind,record,effective,action,time,from,to", @corrections)
+  for change in @edits {
+    match change {
+      :add_row(name, row) => {
+        rows = read_file("school/{name}") else panic("the folder has this file")
+        write_file("school/{name}", "{rows}{row}\n")
+      }
+      :write(name, contents) => write_file("school/{name}", contents)
+      :remove(name) => remove_file("school/{name}")
+    }
+  }
+}
+
+// Runs the command line on a new machine, which has this folder as school/.
+pub fn Folder.run(self, command: Str) -> CommandResult {
+  var outcome: CommandResult? = none
+  scenarios.run(main, autostart: false, () => {
+    @write_files()
+    set_clock(@clock)
+    outcome = run_command(command)
+  })
+
+  outcome else panic("the command was run")
+}
+
+// Codes the folder's day.
+pub fn Folder.code(self) -> CommandResult {
+  @run("school --date 2026-11-04 --as-of '2026-11-04 {@as_of}'")
+}
+
+// Sets the machine's clock to a time in UTC.
+fn set_clock(to: Str) {
+  moment = time.parse("{to}:00Z") else panic("that's a time")
+  scenarios.move_clock(moment - Clock.now())
+}
+
+// The whole report on a folder that has one student, from the lines below her name.
+pub fn adas_report(lines: [Str]) -> Text {
+  "Attendance for 2026-11-04, with the corrections in effect at 2026-11-04 16:00\n\n"
+    + "S1 Ada Novak\n{lines.join("\n")}\n"
+}
+
 const example_files: [(Str, [u8])] = embed "../example/"
 const example_report: Str = embed "../test/example.out"
 
@@ -157,12 +246,6 @@ test "a run before the end of the day, or on a day with no arrivals, is warned o
   })
 }
 
-// Sets the machine's clock to a time in UTC.
-fn set_clock(to: Str) {
-  moment = time.parse("{to}:00Z") else panic("that's a time")
-  scenarios.move_clock(moment - Clock.now())
-}
-
 test "a run in the morning is warned of, though --as-of names the end of the day" with scenarios {
   with_example(() => {
     set_clock("2027-01-06T10:00")
@@ -282,11 +365,6 @@ fn code_ada(
     "id,kind,record,effective,action,time,from,to\n{corrections}",
   )
   run_command("school --date 2026-11-04 --as-of '2026-11-04 16:00'")
-}
-
-fn adas_report(lines: [Str]) -> Text {
-  "Attendance for 2026-11-04, with the corrections in effect at 2026-11-04 16:00\n\n"
-    + "S1 Ada Novak\n{lines.join("\n")}\n"
 }
 
 test "every arrival before the morning opens gets a line, and no codes are printed" with scenarios {
@@ -469,49 +547,6 @@ test "a school that signs in once has to have departures.csv, even with no rows"
   })
 }
 
-const pupils: [Str] = [
-  "S1,Ada Novak", "S2,Ben Okafor", "S3,Chloe Tan", "S4,Dev Patel", "S5,Eve Ward",
-]
-
-// A school's 2026-11-04, as the rows of each file. Its students are the first few `pupils`.
-data Folder {
-  carry_over: (Str, Str)? = none,  // the morning's cell and the afternoon's, if there's the column
-  grace: (Str, Str)? = none,       // likewise
-  morning_closes: Str = "09:15",
-  students: Size = 1,
-  arrivals: List<Str> = ["A1,S1,2026-11-04 08:38"],
-  departures: List<Str>? = none,
-  excuses: List<Str> = [],
-  corrections: List<Str> = [],
-  as_of: Str = "16:00",
-  whole_files: List<(Str, Str)> = [],  // names and texts, which replace the files above
-}
-
-fn write_rows(name: Str, heading: Str, rows: [Str]) {
-  write_file("day/{name}.csv", "{heading}\n{rows.join("\n")}\n")
-}
-
-fn Folder.code(self) -> CommandResult {
-  var heading = "session,starts,roll_closes,ends,present,late,excused,unexcused"
-  var morning = "morning,08:45,{@morning_closes},12:00,P,L,E,U"
-  var afternoon = "afternoon,13:00,13:15,15:30,P,L,E,U"
-  for (column, cells) in [("carry_over", @carry_over), ("grace", @grace)] {
-    (first, second) = cells else continue
-    heading.add(",{column}")
-    morning.add(",{first}")
-    afternoon.add(",{second}")
-  }
-
-  write_rows("sessions", heading, [morning, afternoon])
-  write_rows("students", "id,name", pupils[..@students])
-  write_rows("arrivals", "id,student,time", @arrivals)
-  if @departures is some(rows) { write_rows("departures", "id,student,time,note", rows) }
-  write_rows("excuses", "id,student,from,to", @excuses)
-  write_rows("corrections", "id,kind,record,effective,action,time,from,to", @corrections)
-  for (name, text) in @whole_files { write_file("day/{name}", text) }
-  run_command("day --date 2026-11-04 --as-of '2026-11-04 {@as_of}'")
-}
-
 test "a child who signs in once is present all day, unless they go home" with scenarios {
   folder = Folder {
     carry_over: ("", "yes"),
@@ -545,7 +580,7 @@ test "a child who signs in once is present all day, unless they go home" with sc
         excuse E1 from 12:00 to 15:30
 
     """
-  scenarios.run(main, autostart: false, () => { expect folder.code() == CommandResult { stdout } })
+  expect folder.code() == CommandResult { stdout }
 }
 
 test "a carried arrival stands unless the child left by the start, or went out unrecorded"
@@ -598,7 +633,7 @@ test "a carried arrival stands unless the child left by the start, or went out u
         arrival A6 at 13:40
 
     """
-  scenarios.run(main, autostart: false, () => { expect folder.code() == CommandResult { stdout } })
+  expect folder.code() == CommandResult { stdout }
 }
 
 test "a child who signs in and leaves before lessons isn't present" with scenarios {
@@ -632,7 +667,7 @@ test "a child who signs in and leaves before lessons isn't present" with scenari
         departure D3 at 12:30
 
     """
-  scenarios.run(main, autostart: false, () => { expect folder.code() == CommandResult { stdout } })
+  expect folder.code() == CommandResult { stdout }
 }
 
 test "an absent child who leaves again needs an excuse for that time too" with scenarios {
@@ -674,7 +709,7 @@ test "an absent child who leaves again needs an excuse for that time too" with s
       afternoon  U  unexcused absence: no arrival; no excuse from 13:00
 
     """
-  scenarios.run(main, autostart: false, () => { expect folder.code() == CommandResult { stdout } })
+  expect folder.code() == CommandResult { stdout }
 }
 
 test "departures are corrected like arrivals, and one with no arrival is warned of" with scenarios {
@@ -721,27 +756,21 @@ test "departures are corrected like arrivals, and one with no arrival is warned 
     """
   stderr = "attendance: warning: departure D3 of student S3 at 14:00 has no arrival before it, "
     + "so check it\n"
-  scenarios.run(main, autostart: false, () => {
-    expect folder.code() == CommandResult { stdout, stderr }
-  })
+  expect folder.code() == CommandResult { stdout, stderr }
 }
 
 test "a departure typed 1:00 for one o'clock can't leave a child present" with scenarios {
   folder = Folder { carry_over: ("", "yes"), departures: ["D1,S1,2026-11-04 1:00,"] }
 
   stderr = too_early("departures.csv: departure D1 of student S1 is at 01:00")
-  scenarios.run(main, autostart: false, () => {
-    expect folder.code() == CommandResult { exit_code: 1, stderr }
-  })
+  expect folder.code() == CommandResult { exit_code: 1, stderr }
 }
 
 test "a misnamed departures.csv can't mark present a child who went home" with scenarios {
   folder = Folder { carry_over: ("", "yes") }
 
-  stderr = "attendance: \"day/departures.csv\": no such file or folder\n"
-  scenarios.run(main, autostart: false, () => {
-    expect folder.code() == CommandResult { exit_code: 2, stderr }
-  })
+  stderr = "attendance: \"school/departures.csv\": no such file or folder\n"
+  expect folder.code() == CommandResult { exit_code: 2, stderr }
 }
 
 test "a carry_over in the morning's row stops the run" with scenarios {
@@ -749,9 +778,7 @@ test "a carry_over in the morning's row stops the run" with scenarios {
 
   stderr =
     "attendance: sessions.csv line 2: the carry_over column has to be empty for the morning\n"
-  scenarios.run(main, autostart: false, () => {
-    expect folder.code() == CommandResult { exit_code: 1, stderr }
-  })
+  expect folder.code() == CommandResult { exit_code: 1, stderr }
 }
 
 test "a child who stays on for a club is present for the afternoon" with scenarios {
@@ -811,7 +838,7 @@ test "a child who stays on for a club is present for the afternoon" with scenari
         arrival A9 at 17:00
 
     """
-  scenarios.run(main, autostart: false, () => { expect folder.code() == CommandResult { stdout } })
+  expect folder.code() == CommandResult { stdout }
 }
 
 test "a grace that's a time, is negative or is over an hour stops the run" with scenarios {
@@ -822,9 +849,7 @@ test "a grace that's a time, is negative or is over an hour stops the run" with 
   )
   stderr = "attendance: sessions.csv line {line}: grace is \"{cell}\", "
     + "but should be a whole number of minutes from 0 to 60\n"
-  scenarios.run(main, autostart: false, () => {
-    expect folder.code() == CommandResult { exit_code: 1, stderr }
-  })
+  expect folder.code() == CommandResult { exit_code: 1, stderr }
 }
 
 test "a child who arrives within their session's grace is present" with scenarios {
@@ -872,7 +897,7 @@ test "a child who arrives within their session's grace is present" with scenario
         arrival A8 at 13:03
 
     """
-  scenarios.run(main, autostart: false, () => { expect folder.code() == CommandResult { stdout } })
+  expect folder.code() == CommandResult { stdout }
 }
 
 test "the morning's grace covers a corrected arrival, but not the afternoon's" with scenarios {
@@ -894,7 +919,7 @@ test "the morning's grace covers a corrected arrival, but not the afternoon's" w
         arrival A2 at 13:01
 
     """
-  scenarios.run(main, autostart: false, () => { expect folder.code() == CommandResult { stdout } })
+  expect folder.code() == CommandResult { stdout }
 }
 
 test "with a grace, departures, excuses and the opening time still go by the start" with scenarios {
@@ -940,7 +965,7 @@ test "with a grace, departures, excuses and the opening time still go by the sta
         departure D2 at 12:05
 
     """
-  scenarios.run(main, autostart: false, () => { expect folder.code() == CommandResult { stdout } })
+  expect folder.code() == CommandResult { stdout }
 }
 
 test "a grace that runs past the close of roll call can't erase an absence" with scenarios {
@@ -955,7 +980,7 @@ test "a grace that runs past the close of roll call can't erase an absence" with
     "  afternoon  U  unexcused absence: arrived at 13:16, after roll call closed at 13:15; no excuse from 13:00",
     "    arrival A2 at 13:16",
   ])
-  scenarios.run(main, autostart: false, () => { expect folder.code() == CommandResult { stdout } })
+  expect folder.code() == CommandResult { stdout }
 }
 
 test "ditto marks can't lose an arrival or a student, though one is in a short row" with scenarios {
@@ -978,13 +1003,11 @@ test "ditto marks can't lose an arrival or a student, though one is in a short r
     ("arrivals.csv", second_is_short, 3),
     ("students.csv", "id,name,class,house\nS1,Ada Novak,\"\nS2,Ben Okafor,\",Oak\n", 2),
   )
-  folder = Folder { students: 4, whole_files: [(name, text)], as_of: "18:00" }
+  folder = Folder { students: 4, edits: [:write(name, text)], as_of: "18:00" }
 
   stderr = "attendance: {name} line {line}: a quote runs on into what looks like another row, "
     + "so remove it, or put its cell on one line\n"
-  scenarios.run(main, autostart: false, () => {
-    expect folder.code() == CommandResult { exit_code: 1, stderr }
-  })
+  expect folder.code() == CommandResult { exit_code: 1, stderr }
 }
 
 // The end of a warning about a time that may be on the 12-hour clock.
@@ -1001,9 +1024,7 @@ test "an afternoon's excuse typed from 1:00 to 3:30 excuses nothing, but is warn
   ])
   stderr =
     "attendance: warning: excuse E1 of student S1 starts at 01:00 and ends at 03:30, " + "{doubt}\n"
-  scenarios.run(main, autostart: false, () => {
-    expect folder.code() == CommandResult { stdout, stderr }
-  })
+  expect folder.code() == CommandResult { stdout, stderr }
 }
 
 test "a correction effective at 2:00 still loses to one at 11:00, but is warned of" with scenarios {
@@ -1023,9 +1044,7 @@ test "a correction effective at 2:00 still loses to one at 11:00, but is warned 
     "  afternoon  U  unexcused absence: no arrival; no excuse from 13:00",
   ])
   stderr = "attendance: warning: correction C2 to arrival A1 is effective at 02:00, {doubt}\n"
-  scenarios.run(main, autostart: false, () => {
-    expect folder.code() == CommandResult { stdout, stderr }
-  })
+  expect folder.code() == CommandResult { stdout, stderr }
 }
 
 test "a code that's shared by an absence and a child who came stops the run" with scenarios {
@@ -1035,13 +1054,11 @@ test "a code that's shared by an absence and a child who came stops the run" wit
     afternoon,13:00,13:15,15:30,P,L,E,L
 
     """
-  folder = Folder { whole_files: [("sessions.csv", sessions)] }
+  folder = Folder { edits: [:write("sessions.csv", sessions)] }
 
   stderr = "attendance: sessions.csv line 3: \"L\" is the code both for an absence and for "
     + "present or late, so change one\n"
-  scenarios.run(main, autostart: false, () => {
-    expect folder.code() == CommandResult { exit_code: 1, stderr }
-  })
+  expect folder.code() == CommandResult { exit_code: 1, stderr }
 }
 
 test "an accented letter doesn't make a shorter id win a tie" with scenarios {
@@ -1062,9 +1079,7 @@ test "an accented letter doesn't make a shorter id win a tie" with scenarios {
   ])
   stderr = "attendance: warning: corrections ÉB9 and JB10 to arrival A1 disagree and have the same "
     + "effective time, so the higher id, JB10, was used\n"
-  scenarios.run(main, autostart: false, () => {
-    expect folder.code() == CommandResult { stdout, stderr }
-  })
+  expect folder.code() == CommandResult { stdout, stderr }
 }
 
 test "an extra column is ignored, though its name has a line break" with scenarios {
@@ -1083,7 +1098,7 @@ test "an extra column is ignored, though its name has a line break" with scenari
     """
   folder = Folder {
     arrivals: ["A1,S1,2026-11-04 08:50"],
-    whole_files: [("sessions.csv", sessions), ("students.csv", students)],
+    edits: [:write("sessions.csv", sessions), :write("students.csv", students)],
   }
 
   stdout = adas_report([
@@ -1091,5 +1106,5 @@ test "an extra column is ignored, though its name has a line break" with scenari
     "    arrival A1 at 08:50",
     "  afternoon  A  unexcused absence: no arrival; no excuse from 13:00",
   ])
-  scenarios.run(main, autostart: false, () => { expect folder.code() == CommandResult { stdout } })
+  expect folder.code() == CommandResult { stdout }
 }
