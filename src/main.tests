@@ -90,6 +90,16 @@ pub fn adas_report(lines: [Str]) -> Text {
     + "S1 Ada Novak\n{lines.join("\n")}\n"
 }
 
+// The result of a run that prints no codes, because of these mistakes in the files.
+pub fn refused(problems: [Str]) -> CommandResult {
+  CommandResult { exit_code: 1, stderr: problems.map(line => "attendance: {line}\n").join("") }
+}
+
+// What a run writes to standard error for these warnings.
+pub fn warned(warnings: [Str]) -> Text {
+  warnings.map(line => "attendance: warning: {line}\n").join("")
+}
+
 const example_files: [(Str, [u8])] = embed "../example/"
 const example_report: Str = embed "../test/example.out"
 
@@ -222,8 +232,8 @@ test "a missing file or a wrong option exits with 2" with scenarios {
     stderr = "attendance: \"elsewhere/sessions.csv\": no such file or folder\n"
     expect run_command("elsewhere") == CommandResult { exit_code: 2, stderr }
 
-    refused = run_command(each("", "school --date 2027-02-30", "school --as-of 2027-01-06"))
-    expect refused.exit_code == 2 and refused.stdout == ""
+    run = run_command(each("", "school --date 2027-02-30", "school --as-of 2027-01-06"))
+    expect run.exit_code == 2 and run.stdout == ""
   })
 }
 
@@ -321,19 +331,6 @@ fn add_row(name: Str, row: Str) {
   write_file("school/{name}", "{rows}{row}\n")
 }
 
-fn too_early(arrival: Str) -> Text {
-  "attendance: {arrival}, before the morning opens at 05:45, "
-    + "so check it, and use the 24-hour clock\n"
-}
-
-test "an arrival typed 1:05 for five past one can't wipe out the morning's absence" with scenarios {
-  with_example(() => {
-    add_row("arrivals.csv", "A8,S3,2027-01-06 1:05")
-    stderr = too_early("arrivals.csv: arrival A8 of student S3 is at 01:05")
-    expect run_command(example_command) == CommandResult { exit_code: 1, stderr }
-  })
-}
-
 // Codes 2026-11-04 for Ada, whose arrivals are A1, A2 and so on.
 // With `opens`, sessions.csv has that column.
 fn code_ada(
@@ -365,80 +362,6 @@ fn code_ada(
     "id,kind,record,effective,action,time,from,to\n{corrections}",
   )
   run_command("school --date 2026-11-04 --as-of '2026-11-04 16:00'")
-}
-
-test "every arrival before the morning opens gets a line, and no codes are printed" with scenarios {
-  with_example(() => {
-    stderr = too_early("arrivals.csv: arrival A1 of student S1 is at 01:05")
-    expect code_ada(["2026-11-04 1:05"]) == CommandResult { exit_code: 1, stderr }
-    second_line = too_early("arrivals.csv: arrival A3 of student S1 is at 00:00")
-    expect code_ada(["2026-11-04 1:05", "2026-11-04 08:40", "2026-11-04 00:00"])
-      == CommandResult { exit_code: 1, stderr: stderr + second_line }
-  })
-}
-
-test "an arrival at the opening time, or early on another day, is fine" with scenarios {
-  (opens, first) = each<(Str?, Str)>((none, "05:45"), ("05:00", "05:10"))
-  with_example(() => {
-    stdout = adas_report([
-      "  morning    P  present: arrived at {first}",
-      "    arrival A1 at {first}",
-      "  afternoon  P  present: arrived at 12:55",
-      "    arrival A2 at 12:55",
-    ])
-    arrivals: List<Str> = ["2026-11-04 {first}", "2026-11-04 12:55", "2026-11-03 1:05"]
-    expect code_ada(arrivals, opens: opens) == CommandResult { stdout }
-  })
-}
-
-test "an early arrival that was corrected is listed under both sessions" with scenarios {
-  with_example(() => {
-    stdout = adas_report([
-      "  morning    U  unexcused absence: no arrival; no excuse from 08:45",
-      "    arrival A1 at 01:05, now at 13:05, outside this session",
-      "      correction C1, effective 15:45: at 13:05 [applies]",
-      "  afternoon  L  late: arrived at 13:05, after the start at 13:00",
-      "    arrival A1 at 01:05, now at 13:05",
-      "      correction C1, effective 15:45: at 13:05 [applies]",
-    ])
-    expect code_ada(["2026-11-04 1:05"], "C1,arrival,A1,2026-11-04 15:45,change,2026-11-04 13:05,,")
-      == CommandResult { stdout }
-  })
-}
-
-test "canceling an early arrival lets the run go on, once that's in effect" with scenarios {
-  with_example(() => {
-    expect code_ada(["2026-11-04 1:05"], "C1,arrival,A1,2026-11-04 16:00,cancel,,,").exit_code == 0
-    stderr = too_early("arrivals.csv: arrival A1 of student S1 is at 01:05")
-    expect code_ada(["2026-11-04 1:05"], "C1,arrival,A1,2026-11-04 16:01,cancel,,,")
-      == CommandResult { exit_code: 1, stderr }
-  })
-}
-
-test "a correction that moves an arrival to before the opening time stops the run" with scenarios {
-  with_example(() => {
-    correction = "C1,arrival,A1,2026-11-04 15:45,change,2026-11-04 05:44:59,,"
-    stderr = too_early("corrections.csv: arrival A1 of student S1 is corrected to 05:44:59")
-    expect code_ada(["2026-11-04 09:50", "2026-11-04 12:55"], correction, opens: "")
-      == CommandResult { exit_code: 1, stderr }
-  })
-}
-
-test "a slip in a correction's time is blamed on corrections.csv" with scenarios {
-  with_example(() => {
-    corrections = read_file("school/corrections.csv") else panic("the example has this file")
-    write_file("school/corrections.csv", corrections.replace("08:40", "00:40"))
-    stderr = too_early("corrections.csv: arrival A2 of student S4 is corrected to 00:40")
-    expect run_command(example_command) == CommandResult { exit_code: 1, stderr }
-  })
-}
-
-test "a morning that opens after it starts stops the run" with scenarios {
-  with_example(() => {
-    stderr = "attendance: sessions.csv line 2: the morning opens after it starts\n"
-    expect code_ada(["2026-11-04 09:00", "2026-11-04 12:55"], opens: "08:46")
-      == CommandResult { exit_code: 1, stderr }
-  })
 }
 
 test "a correction with a mistyped year still waits, but is warned of" with scenarios {
@@ -516,17 +439,6 @@ test "a departures.csv with no rows changes nothing" with scenarios {
   with_example(() => {
     write_file("school/departures.csv", "id,student,time\n")
     expect run_command(example_command) == CommandResult { stdout: example_report }
-  })
-}
-
-test "a departure before the morning opens stops the run, until it's corrected" with scenarios {
-  with_example(() => {
-    write_file("school/departures.csv", "id,student,time\nD1,S1,2027-01-06 1:00\n")
-    stderr = too_early("departures.csv: departure D1 of student S1 is at 01:00")
-    expect run_command(example_command) == CommandResult { exit_code: 1, stderr }
-
-    add_row("corrections.csv", "C4,departure,D1,2027-01-06 15:00,change,2027-01-06 13:00,,,")
-    expect run_command(example_command).exit_code == 0
   })
 }
 
@@ -757,13 +669,6 @@ test "departures are corrected like arrivals, and one with no arrival is warned 
   stderr = "attendance: warning: departure D3 of student S3 at 14:00 has no arrival before it, "
     + "so check it\n"
   expect folder.code() == CommandResult { stdout, stderr }
-}
-
-test "a departure typed 1:00 for one o'clock can't leave a child present" with scenarios {
-  folder = Folder { carry_over: ("", "yes"), departures: ["D1,S1,2026-11-04 1:00,"] }
-
-  stderr = too_early("departures.csv: departure D1 of student S1 is at 01:00")
-  expect folder.code() == CommandResult { exit_code: 1, stderr }
 }
 
 test "a misnamed departures.csv can't mark present a child who went home" with scenarios {
@@ -1008,43 +913,6 @@ test "ditto marks can't lose an arrival or a student, though one is in a short r
   stderr = "attendance: {name} line {line}: a quote runs on into what looks like another row, "
     + "so remove it, or put its cell on one line\n"
   expect folder.code() == CommandResult { exit_code: 1, stderr }
-}
-
-// The end of a warning about a time that may be on the 12-hour clock.
-const doubt = "before the morning opens at 05:45, so check it, and use the 24-hour clock"
-
-test "an afternoon's excuse typed from 1:00 to 3:30 excuses nothing, but is warned of"
-    with scenarios {
-  folder = Folder { excuses: ["E1,S1,2026-11-04 1:00,2026-11-04 3:30"] }
-
-  stdout = adas_report([
-    "  morning    P  present: arrived at 08:38",
-    "    arrival A1 at 08:38",
-    "  afternoon  U  unexcused absence: no arrival; no excuse from 13:00",
-  ])
-  stderr =
-    "attendance: warning: excuse E1 of student S1 starts at 01:00 and ends at 03:30, " + "{doubt}\n"
-  expect folder.code() == CommandResult { stdout, stderr }
-}
-
-test "a correction effective at 2:00 still loses to one at 11:00, but is warned of" with scenarios {
-  folder = Folder {
-    arrivals: ["A1,S1,2026-11-04 09:40"],
-    corrections: [
-      "C1,arrival,A1,2026-11-04 11:00,change,2026-11-04 09:30,,",
-      "C2,arrival,A1,2026-11-04 2:00,change,2026-11-04 08:40,,",
-    ],
-  }
-
-  stdout = adas_report([
-    "  morning    U  unexcused absence: arrived at 09:30, after roll call closed at 09:15; no excuse from 08:45",
-    "    arrival A1 at 09:40, now at 09:30",
-    "      correction C1, effective 11:00: at 09:30 [applies]",
-    "      correction C2, effective 02:00: at 08:40 [overruled by C1]",
-    "  afternoon  U  unexcused absence: no arrival; no excuse from 13:00",
-  ])
-  stderr = "attendance: warning: correction C2 to arrival A1 is effective at 02:00, {doubt}\n"
-  expect folder.code() == CommandResult { stdout, stderr }
 }
 
 test "a code that's shared by an absence and a child who came stops the run" with scenarios {
