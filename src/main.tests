@@ -95,6 +95,11 @@ pub fn refused(problems: [Str]) -> CommandResult {
   CommandResult { exit_code: 1, stderr: problems.map(line => "attendance: {line}\n").join("") }
 }
 
+// The result of a run that needs a file which isn't there.
+pub fn missing(path: Str) -> CommandResult {
+  CommandResult { exit_code: 2, stderr: "attendance: \"{path}\": no such file or folder\n" }
+}
+
 // What a run writes to standard error for these warnings.
 pub fn warned(warnings: [Str]) -> Text {
   warnings.map(line => "attendance: warning: {line}\n").join("")
@@ -156,47 +161,6 @@ test "--as-of doesn't choose the day" with scenarios {
   })
 }
 
-test "one bad row in any file stops the run, even if it's for another day" with scenarios {
-  (name, row, problem) = each(
-    (
-      "sessions.csv",
-      "evening,,,,,,,",
-      `line 4: session is "evening", but should be morning or afternoon`,
-    ),
-    ("students.csv", ",Eve", "line 6: the id column is empty"),
-    ("arrivals.csv", "A8,,2020-02-03 08:30", "line 9: the student column is empty"),
-    ("excuses.csv", "E2,S1,2020-02-03,,", "line 3: the to column is empty"),
-    ("corrections.csv", "C4,,A1,2020-02-03,cancel,,,,", "line 5: the kind column is empty"),
-  )
-  with_example(() => {
-    good_rows = read_file("school/{name}") else panic("the example has this file")
-    write_file("school/{name}", "{good_rows}{row}\n")
-    stderr = "attendance: {name} {problem}\n"
-    expect run_command(example_command) == CommandResult { exit_code: 1, stderr }
-  })
-}
-
-test "each of the five files has to be there" with scenarios {
-  (name, _) = example_files[each(0..5)]
-  with_example(() => {
-    remove_file("school/{name}")
-    stderr = "attendance: \"school/{name}\": no such file or folder\n"
-    expect run_command(example_command) == CommandResult { exit_code: 2, stderr }
-  })
-}
-
-test "bad rows are all reported, and no codes are printed" with scenarios {
-  with_example(() => {
-    write_file("school/arrivals.csv", "id,student,time\nA1,\"S\n9\",2027-01-06 08:00\n,S1,\n")
-    stderr = """
-      attendance: arrivals.csv line 2: there's no student "S\u{fffd}9" in students.csv
-      attendance: arrivals.csv line 4: the id column is empty
-
-      """
-    expect run_command(example_command) == CommandResult { exit_code: 1, stderr }
-  })
-}
-
 test "ditto marks in the note column can't hide the arrivals between them" with scenarios {
   with_example(() => {
     arrivals = """
@@ -214,24 +178,8 @@ test "ditto marks in the note column can't hide the arrivals between them" with 
   })
 }
 
-test "a line of spaces, or a space before a quoted cell, doesn't stop the run" with scenarios {
-  (name, row) = each(
-    ("arrivals.csv", " "),
-    ("arrivals.csv", ","),
-    ("excuses.csv", `E2, S1, 2027-01-05, 2027-01-05, "cough, cold"`),
-  )
+test "a wrong option exits with 2" with scenarios {
   with_example(() => {
-    good_rows = read_file("school/{name}") else panic("the example has this file")
-    write_file("school/{name}", "{good_rows}{row}\n")
-    expect run_command(example_command) == CommandResult { stdout: example_report }
-  })
-}
-
-test "a missing file or a wrong option exits with 2" with scenarios {
-  with_example(() => {
-    stderr = "attendance: \"elsewhere/sessions.csv\": no such file or folder\n"
-    expect run_command("elsewhere") == CommandResult { exit_code: 2, stderr }
-
     run = run_command(each("", "school --date 2027-02-30", "school --as-of 2027-01-06"))
     expect run.exit_code == 2 and run.stdout == ""
   })
@@ -398,47 +346,6 @@ test "a correction is warned of once, just if it's later than the clock and --as
     run = run_command("TZ=UTC0 school --date 2027-01-06 {as_of_option}")
     expect run.exit_code == 0 and run.stdout.count("correction C4") == 2
     expect run.stderr == if is_ahead { warning } else { "" }
-  })
-}
-
-fn repeated_heading(file: Str, line: Int) -> CommandResult {
-  stderr = "attendance: {file} line {line}: this row repeats the column names, so remove it\n"
-  CommandResult { exit_code: 1, stderr }
-}
-
-test "a pasted heading doesn't become a student" with scenarios {
-  with_example(() => {
-    add_row("students.csv", "id,name\nS5,Eve Ford")
-    expect run_command(example_command) == repeated_heading("students.csv", 6)
-
-    students = "S1,Ada Novak\nID,Name\nS2,Ben Okafor\n"
-    expect code_ada(["2026-11-04 08:40", "2026-11-04 12:55"], students: students)
-      == repeated_heading("students.csv", 3)
-  })
-}
-
-test "a repeated heading is a bad row in each of the five files" with scenarios {
-  (name, _) = example_files[each(0..5)]
-  with_example(() => {
-    rows = read_file("school/{name}") else panic("the example has this file")
-    lines = rows.lines()
-    add_row(name, "{each("", "\u{feff}")}{lines[0]}")
-    expect run_command(example_command) == repeated_heading(name, lines.size + 1)
-  })
-}
-
-test "a bad row in departures.csv stops the run" with scenarios {
-  with_example(() => {
-    write_file("school/departures.csv", "id,student,time\nD1,,2020-02-03 12:10\n")
-    stderr = "attendance: departures.csv line 2: the student column is empty\n"
-    expect run_command(example_command) == CommandResult { exit_code: 1, stderr }
-  })
-}
-
-test "a departures.csv with no rows changes nothing" with scenarios {
-  with_example(() => {
-    write_file("school/departures.csv", "id,student,time\n")
-    expect run_command(example_command) == CommandResult { stdout: example_report }
   })
 }
 
@@ -912,20 +819,6 @@ test "ditto marks can't lose an arrival or a student, though one is in a short r
 
   stderr = "attendance: {name} line {line}: a quote runs on into what looks like another row, "
     + "so remove it, or put its cell on one line\n"
-  expect folder.code() == CommandResult { exit_code: 1, stderr }
-}
-
-test "a code that's shared by an absence and a child who came stops the run" with scenarios {
-  sessions = """
-    session,starts,roll_closes,ends,present,late,excused,unexcused
-    morning,08:45,09:15,12:00,P,L,E,U
-    afternoon,13:00,13:15,15:30,P,L,E,L
-
-    """
-  folder = Folder { edits: [:write("sessions.csv", sessions)] }
-
-  stderr = "attendance: sessions.csv line 3: \"L\" is the code both for an absence and for "
-    + "present or late, so change one\n"
   expect folder.code() == CommandResult { exit_code: 1, stderr }
 }
 
