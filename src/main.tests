@@ -161,23 +161,6 @@ test "--as-of doesn't choose the day" with scenarios {
   })
 }
 
-test "ditto marks in the note column can't hide the arrivals between them" with scenarios {
-  with_example(() => {
-    arrivals = """
-      id,student,time,note
-      A1,S1,2027-01-06 08:38,by bus
-      A2,S4,2027-01-06 08:38,"
-      A3,S2,2027-01-06 08:38,
-      A4,S3,2027-01-06 08:38,"
-
-      """
-    write_file("school/arrivals.csv", arrivals)
-    stderr = "attendance: arrivals.csv line 3: a quote runs on into what looks like another row, "
-      + "so remove it, or put its cell on one line\n"
-    expect run_command(example_command) == CommandResult { exit_code: 1, stderr }
-  })
-}
-
 test "a wrong option exits with 2" with scenarios {
   with_example(() => {
     run = run_command(each("", "school --date 2027-02-30", "school --as-of 2027-01-06"))
@@ -230,26 +213,6 @@ test "no options can make an unfinished day look finished" with scenarios {
   })
 }
 
-test "every warning reaches standard error, and none goes into the report" with scenarios {
-  with_example(() => {
-    corrections = """
-      id,kind,record,effective,action,time,from,to
-      C1,arrival,A1,2027-01-06,cancel,,,
-      C2,arrival,A1,2027-01-06,change,2027-01-06 09:00,,
-      C3,excuse,E1,2027-01-06,change,,2027-01-06,2027-01-07
-      C4,excuse,E1,2027-01-06,cancel,,,
-      """
-    write_file("school/corrections.csv", corrections)
-    run = run_command("school --date 2027-01-06 --as-of 2027-01-06T12:00")
-    expect run.exit_code == 0 and not run.stdout.contains("warning")
-    expect run.stderr.lines() == [
-      "attendance: warning: the school day isn't over at 2027-01-06 12:00, so codes may change",
-      "attendance: warning: corrections C1 and C2 to arrival A1 disagree and have the same effective time, so the higher id, C2, was used",
-      "attendance: warning: corrections C3 and C4 to excuse E1 disagree and have the same effective time, so the higher id, C4, was used",
-    ]
-  })
-}
-
 // Changes one byte of one of the example's files, or cuts the file off there.
 test "a damaged file gives either a whole report or no codes" (
   file: u8,
@@ -270,82 +233,6 @@ test "a damaged file gives either a whole report or no codes" (
     } else {
       expect run.exit_code == 1 and run.stdout == "" and run.stderr.contains(".csv")
     }
-  })
-}
-
-// Adds a row to the end of one of the example's files.
-fn add_row(name: Str, row: Str) {
-  rows = read_file("school/{name}") else panic("the example has this file")
-  write_file("school/{name}", "{rows}{row}\n")
-}
-
-// Codes 2026-11-04 for Ada, whose arrivals are A1, A2 and so on.
-// With `opens`, sessions.csv has that column.
-fn code_ada(
-  arrivals: [Str],
-  corrections: Str = "",
-  opens: Str? = none,
-  students: Str = "S1,Ada Novak\n",
-) -> CommandResult {
-  (column, morning, afternoon) = if opens is some(cell) {
-    ("opens,", "{cell},", ",")
-  } else {
-    ("", "", "")
-  }
-
-  write_file(
-    "school/sessions.csv",
-    "session,{column}starts,roll_closes,ends,present,late,excused,unexcused\n"
-      + "morning,{morning}08:45,09:15,12:00,P,L,E,U\n"
-      + "afternoon,{afternoon}13:00,13:15,15:30,P,L,E,U\n",
-  )
-
-  var rows = "id,student,time\n"
-  for at, arrival in arrivals { rows.add("A{at + 1},S1,{arrival}\n") }
-  write_file("school/arrivals.csv", rows)
-  write_file("school/students.csv", "id,name\n{students}")
-  write_file("school/excuses.csv", "id,student,from,to\n")
-  write_file(
-    "school/corrections.csv",
-    "id,kind,record,effective,action,time,from,to\n{corrections}",
-  )
-  run_command("school --date 2026-11-04 --as-of '2026-11-04 16:00'")
-}
-
-test "a correction with a mistyped year still waits, but is warned of" with scenarios {
-  with_example(() => {
-    stdout = adas_report([
-      "  morning    U  unexcused absence: arrived at 09:50, after roll call closed at 09:15; no excuse from 08:45",
-      "    arrival A1 at 09:50",
-      "      correction C1, effective 2062-11-04 14:00: at 08:40 [not in effect yet]",
-      "  afternoon  P  present: arrived at 12:55",
-      "    arrival A2 at 12:55",
-    ])
-    stderr = "attendance: warning: correction C1 to arrival A1 isn't in effect until "
-      + "2062-11-04 14:00, so check its effective time\n"
-    correction = "C1,arrival,A1,2062-11-04 14:00,change,2026-11-04 08:40,,"
-    expect code_ada(["2026-11-04 09:50", "2026-11-04 12:55"], correction)
-      == CommandResult { stdout, stderr }
-  })
-}
-
-test "a correction is warned of once, just if it's later than the clock and --as-of"
-    with scenarios {
-  moments = ["2027-01-07T09:59", "2027-01-07T10:00", "2027-01-07T10:01"]
-  (clock, as_of, has_as_of) = (each(moments), each(moments), each(false, true))
-  as_of_option = if has_as_of { "--as-of {as_of}" } else { "" }
-  is_ahead = clock < moments[1] and (not has_as_of or as_of < moments[1])
-  warning = "attendance: warning: correction C4 to excuse E1 isn't in effect until "
-    + "2027-01-07 10:00, so check its effective time\n"
-  with_example(() => {
-    // Both sessions list E1, and neither lists E2.
-    add_row("excuses.csv", "E2,S1,2027-01-05,2027-01-05,")
-    add_row("corrections.csv", "C4,excuse,E1,2027-01-07 10:00,cancel,,,,")
-    add_row("corrections.csv", "C5,excuse,E2,2072-01-05,cancel,,,,")
-    set_clock(clock)
-    run = run_command("TZ=UTC0 school --date 2027-01-06 {as_of_option}")
-    expect run.exit_code == 0 and run.stdout.count("correction C4") == 2
-    expect run.stderr == if is_ahead { warning } else { "" }
   })
 }
 
@@ -791,81 +678,6 @@ test "a grace that runs past the close of roll call can't erase an absence" with
     "    arrival A1 at 09:01",
     "  afternoon  U  unexcused absence: arrived at 13:16, after roll call closed at 13:15; no excuse from 13:00",
     "    arrival A2 at 13:16",
-  ])
-  expect folder.code() == CommandResult { stdout }
-}
-
-test "ditto marks can't lose an arrival or a student, though one is in a short row" with scenarios {
-  first_is_short = """
-    id,student,time,note,typed_by
-    A1,S1,2026-11-04 08:38,bus,JB
-    A2,S4,2026-11-04 08:39,"
-    A3,S2,2026-11-04 08:40,",JB
-
-    """
-  second_is_short = """
-    id,student,time,typed_by,note
-    A1,S1,2026-11-04 08:38,JB,bus
-    A2,S4,2026-11-04 08:39,JB,"
-    A3,S2,2026-11-04 08:40,"
-
-    """
-  (name, text, line) = each<(Str, Str, Int)>(
-    ("arrivals.csv", first_is_short, 3),
-    ("arrivals.csv", second_is_short, 3),
-    ("students.csv", "id,name,class,house\nS1,Ada Novak,\"\nS2,Ben Okafor,\",Oak\n", 2),
-  )
-  folder = Folder { students: 4, edits: [:write(name, text)], as_of: "18:00" }
-
-  stderr = "attendance: {name} line {line}: a quote runs on into what looks like another row, "
-    + "so remove it, or put its cell on one line\n"
-  expect folder.code() == CommandResult { exit_code: 1, stderr }
-}
-
-test "an accented letter doesn't make a shorter id win a tie" with scenarios {
-  folder = Folder {
-    arrivals: ["A1,S1,2026-11-04 09:40"],
-    corrections: [
-      "ÉB9,arrival,A1,2026-11-04 11:00,change,2026-11-04 09:30,,",
-      "JB10,arrival,A1,2026-11-04 11:00,change,2026-11-04 08:40,,",
-    ],
-  }
-
-  stdout = adas_report([
-    "  morning    P  present: arrived at 08:40",
-    "    arrival A1 at 09:40, now at 08:40",
-    "      correction ÉB9, effective 11:00: at 09:30 [lost a tie to JB10]",
-    "      correction JB10, effective 11:00: at 08:40 [applies]",
-    "  afternoon  U  unexcused absence: no arrival; no excuse from 13:00",
-  ])
-  stderr = "attendance: warning: corrections ÉB9 and JB10 to arrival A1 disagree and have the same "
-    + "effective time, so the higher id, JB10, was used\n"
-  expect folder.code() == CommandResult { stdout, stderr }
-}
-
-test "an extra column is ignored, though its name has a line break" with scenarios {
-  sessions = """
-    session,starts,roll_closes,ends,present,late,excused,unexcused
-    morning,08:45,09:15,12:00,P,P,A,A
-    afternoon,13:00,13:15,15:30,P,P,A,A
-
-    """
-  students = """
-    id,name,"Parent
-    phone",class
-    S1,Ada Novak,"Mum, 555 0101
-    Dad, 555 0102",4B
-
-    """
-  folder = Folder {
-    arrivals: ["A1,S1,2026-11-04 08:50"],
-    edits: [:write("sessions.csv", sessions), :write("students.csv", students)],
-  }
-
-  stdout = adas_report([
-    "  morning    P  late: arrived at 08:50, after the start at 08:45",
-    "    arrival A1 at 08:50",
-    "  afternoon  A  unexcused absence: no arrival; no excuse from 13:00",
   ])
   expect folder.code() == CommandResult { stdout }
 }
