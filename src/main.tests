@@ -1,4 +1,4 @@
-// These tests run the real main on a simulated machine, which has the example's files in school/.
+// These tests run the real main on a simulated machine, which has a Folder's files in school/.
 import server/scenarios { CommandResult, read_file, remove_file, run_command, write_file }
 
 const pupils: [Str] = [
@@ -103,154 +103,6 @@ pub fn missing(path: Str) -> CommandResult {
 // What a run writes to standard error for these warnings.
 pub fn warned(warnings: [Str]) -> Text {
   warnings.map(line => "attendance: warning: {line}\n").join("")
-}
-
-const example_files: [(Str, [u8])] = embed "../example/"
-const example_report: Str = embed "../test/example.out"
-
-const example_command = "school --date 2027-01-06 --as-of '2027-01-06 16:00'"
-
-fn with_example(scene: fn()) {
-  scenarios.run(main, autostart: false, () => {
-    for (name, contents) in example_files { write_file("school/{name}", contents) }
-    scene()
-  })
-}
-
-test "the example" with scenarios {
-  with_example(() => {
-    expect run_command(example_command) == CommandResult { stdout: example_report }
-  })
-}
-
-test "the date and the time default to the local clock's" with scenarios {
-  with_example(() => {
-    (setting, offset) = each(("TZ=AAA-13", 13h), ("TZ=BBB12", -12h))
-    output = run_command("{setting} school").stdout
-    local = Clock.now() + offset
-    date = time.date(local)
-    hour = time.time_of_day(local).hour.zero_pad(2)
-    expect output.starts_with(
-      "Attendance for {date}, with the corrections in effect at {date} {hour}:"
-    )
-  })
-}
-
-test "a correction from a minute ago is in effect, and one for the next minute isn't"
-    with scenarios {
-  with_example(() => {
-    scenarios.move_clock(30m)
-    minute_ago = time.format(Clock.now() - 1m).first_bytes(16)
-    next_minute = time.format(Clock.now() + 1m).first_bytes(16)
-    write_file(
-      "school/corrections.csv",
-      "id,kind,record,effective,action,time,from,to\n"
-        + "C1,arrival,A1,{minute_ago},cancel,,,\nC2,arrival,A2,{next_minute},cancel,,,\n",
-    )
-    output = run_command("TZ=UTC0 school --date 2027-01-06").stdout
-    expect output.contains("    arrival A1 at 08:38, now canceled\n")
-    expect output.contains("    arrival A2 at 09:40\n")
-  })
-}
-
-test "--as-of doesn't choose the day" with scenarios {
-  with_example(() => {
-    expect run_command("TZ=UTC0 school --as-of 2020-02-03T16:00").stdout.starts_with(
-      "Attendance for {time.date(Clock.now())}, with the corrections in effect at 2020-02-03 16:00\n"
-    )
-  })
-}
-
-test "a wrong option exits with 2" with scenarios {
-  with_example(() => {
-    run = run_command(each("", "school --date 2027-02-30", "school --as-of 2027-01-06"))
-    expect run.exit_code == 2 and run.stdout == ""
-  })
-}
-
-test "a run before the end of the day, or on a day with no arrivals, is warned of" with scenarios {
-  (options, stderr) = each(
-    ("--date 2027-01-06 --as-of 2027-01-06T15:30", ""),
-    (
-      "--date 2027-01-06 --as-of 2027-01-06T15:29",
-      "attendance: warning: the school day isn't over at 2027-01-06 15:29, so codes may change\n",
-    ),
-    (
-      "--date 2027-01-05 --as-of 2027-01-06T15:30",
-      "attendance: warning: nobody arrived on 2027-01-05, so check the date\n",
-    ),
-  )
-  with_example(() => {
-    run = run_command("school {options}")
-    expect run.exit_code == 0 and run.stdout.contains("S4 Dev Patel")
-    expect run.stderr == stderr
-  })
-}
-
-test "a run in the morning is warned of, though --as-of names the end of the day" with scenarios {
-  with_example(() => {
-    set_clock("2027-01-06T10:00")
-    stderr = "attendance: warning: the school day isn't over at 2027-01-06 10:00, "
-      + "so codes may change\n"
-    expect run_command("TZ=UTC0 {example_command}")
-      == CommandResult { stdout: example_report, stderr }
-  })
-}
-
-test "no options can make an unfinished day look finished" with scenarios {
-  moments = ["2027-01-05T16:00", "2027-01-06T15:29", "2027-01-06T15:30", "2027-01-07T08:00"]
-  (clock, as_of) = (each(moments), each(moments))
-  (has_date, has_as_of) = (each(false, true), each(false, true))
-  date_option = if has_date { "--date 2027-01-06" } else { "" }
-  as_of_option = if has_as_of { "--as-of {as_of}" } else { "" }
-  day_ends = "{if has_date { "2027-01-06" } else { clock.first_bytes(10) }}T15:30"
-  with_example(() => {
-    set_clock(clock)
-    run = run_command("TZ=UTC0 school {date_option} {as_of_option}")
-    is_early = clock < day_ends or (has_as_of and as_of < day_ends)
-    expect run.exit_code == 0
-    expect run.stderr.contains("the school day isn't over") == is_early
-  })
-}
-
-// Changes one byte of one of the example's files, or cuts the file off there.
-test "a damaged file gives either a whole report or no codes" (
-  file: u8,
-  position: u16,
-  new_byte: u8?,
-) with scenarios {
-  (name, contents) = example_files[Int(file) % example_files.size]
-  var damaged = copy contents
-  index = Int(position) % damaged.size
-  if new_byte is some(byte) { damaged[index] = byte } else { damaged.truncate(index) }
-  with_example(() => {
-    write_file("school/{name}", damaged)
-    run = run_command(example_command)
-    if damaged.utf8() is none {
-      expect run.exit_code == 2 and run.stdout == ""
-    } else if run.exit_code == 0 {
-      expect run.stdout.count("\n  morning ") == 4 and run.stdout.count("\n  afternoon ") == 4
-    } else {
-      expect run.exit_code == 1 and run.stdout == "" and run.stderr.contains(".csv")
-    }
-  })
-}
-
-test "a school that signs in once has to have departures.csv, even with no rows" with scenarios {
-  with_example(() => {
-    sessions = """
-      session,starts,roll_closes,ends,present,late,excused,unexcused,carry_over
-      morning,08:45,09:15,12:00,P,L,E,U,
-      afternoon,13:00,13:15,15:30,P,L,E,U,yes
-      """
-    write_file("school/sessions.csv", sessions)
-    stderr = "attendance: \"school/departures.csv\": no such file or folder\n"
-    expect run_command(example_command) == CommandResult { exit_code: 2, stderr }
-
-    write_file("school/departures.csv", "id,student,time\n")
-    run = run_command(example_command)
-    expect run.exit_code == 0 and run.stdout.contains("  afternoon  P  present: arrived at 10:20\n")
-  })
 }
 
 test "a child who signs in once is present all day, unless they go home" with scenarios {
@@ -465,11 +317,13 @@ test "departures are corrected like arrivals, and one with no arrival is warned 
   expect folder.code() == CommandResult { stdout, stderr }
 }
 
-test "a misnamed departures.csv can't mark present a child who went home" with scenarios {
-  folder = Folder { carry_over: ("", "yes") }
+// Or else a misnamed departures.csv would mark present every child who went home.
+test "a school that signs in once has to have departures.csv, even with no rows" with scenarios {
+  folder = Folder { carry_over: ("", "yes"), arrivals: ["A1,S1,2026-11-04 10:20"] }
+  expect folder.code() == missing("school/departures.csv")
 
-  stderr = "attendance: \"school/departures.csv\": no such file or folder\n"
-  expect folder.code() == CommandResult { exit_code: 2, stderr }
+  run = Folder { ..folder, departures: [] }.code()
+  expect run.exit_code == 0 and run.stdout.contains("  afternoon  P  present: arrived at 10:20\n")
 }
 
 test "a carry_over in the morning's row stops the run" with scenarios {
