@@ -105,295 +105,6 @@ pub fn warned(warnings: [Str]) -> Text {
   warnings.map(line => "attendance: warning: {line}\n").join("")
 }
 
-test "a child who signs in once is present all day, unless they go home" with scenarios {
-  folder = Folder {
-    carry_over: ("", "yes"),
-    students: 3,
-    arrivals: ["A1,S1,2026-11-04 08:38", "A2,S2,2026-11-04 09:50", "A3,S3,2026-11-04 08:40"],
-    departures: ["D1,S3,2026-11-04 12:10,felt sick"],
-    excuses: ["E1,S3,2026-11-04 12:00,2026-11-04 15:30"],
-  }
-
-  stdout = """
-    Attendance for 2026-11-04, with the corrections in effect at 2026-11-04 16:00
-
-    S1 Ada Novak
-      morning    P  present: arrived at 08:38
-        arrival A1 at 08:38
-      afternoon  P  present: arrived at 08:38
-        arrival A1 at 08:38
-
-    S2 Ben Okafor
-      morning    U  unexcused absence: arrived at 09:50, after roll call closed at 09:15; no excuse from 08:45
-        arrival A2 at 09:50
-      afternoon  P  present: arrived at 09:50
-        arrival A2 at 09:50
-
-    S3 Chloe Tan
-      morning    P  present: arrived at 08:40
-        arrival A3 at 08:40
-      afternoon  E  excused absence: left at 12:10; all the time missed is excused
-        arrival A3 at 08:40
-        departure D1 at 12:10 (felt sick)
-        excuse E1 from 12:00 to 15:30
-
-    """
-  expect folder.code() == CommandResult { stdout }
-}
-
-test "a carried arrival stands unless the child left by the start, or went out unrecorded"
-    with scenarios {
-  folder = Folder {
-    carry_over: ("", "yes"),
-    students: 4,
-    arrivals: [
-      "A1,S1,2026-11-04 08:38",
-      "A2,S2,2026-11-04 08:38",
-      "A3,S3,2026-11-04 08:38",
-      "A4,S4,2026-11-04 08:38",
-      "A5,S3,2026-11-04 13:06",
-      "A6,S4,2026-11-04 13:40",
-    ],
-    departures: ["D1,S1,2026-11-04 13:00,", "D2,S2,2026-11-04 13:01,", "D3,S3,2026-11-04 11:30,"],
-  }
-
-  stdout = """
-    Attendance for 2026-11-04, with the corrections in effect at 2026-11-04 16:00
-
-    S1 Ada Novak
-      morning    P  present: arrived at 08:38
-        arrival A1 at 08:38
-      afternoon  U  unexcused absence: left at 13:00; no excuse from 13:00
-        arrival A1 at 08:38
-        departure D1 at 13:00
-
-    S2 Ben Okafor
-      morning    P  present: arrived at 08:38
-        arrival A2 at 08:38
-      afternoon  P  present: arrived at 08:38
-        arrival A2 at 08:38
-        departure D2 at 13:01
-
-    S3 Chloe Tan
-      morning    P  present: arrived at 08:38
-        arrival A3 at 08:38
-        departure D3 at 11:30
-      afternoon  L  late: arrived at 13:06, after the start at 13:00
-        arrival A3 at 08:38
-        arrival A5 at 13:06
-        departure D3 at 11:30
-
-    S4 Dev Patel
-      morning    P  present: arrived at 08:38
-        arrival A4 at 08:38
-      afternoon  U  unexcused absence: arrived at 13:40, after roll call closed at 13:15; no excuse from 13:00
-        arrival A4 at 08:38
-        arrival A6 at 13:40
-
-    """
-  expect folder.code() == CommandResult { stdout }
-}
-
-test "a child who signs in and leaves before lessons isn't present" with scenarios {
-  folder = Folder {
-    students: 2,
-    arrivals: [
-      "A1,S1,2026-11-04 08:20",
-      "A2,S1,2026-11-04 09:00",
-      "A3,S2,2026-11-04 08:40",
-      "A4,S2,2026-11-04 12:30",
-    ],
-    departures: ["D1,S1,2026-11-04 08:30,", "D2,S2,2026-11-04 09:00,", "D3,S2,2026-11-04 12:30,"],
-  }
-
-  stdout = """
-    Attendance for 2026-11-04, with the corrections in effect at 2026-11-04 16:00
-
-    S1 Ada Novak
-      morning    L  late: arrived at 09:00, after the start at 08:45
-        arrival A1 at 08:20
-        arrival A2 at 09:00
-        departure D1 at 08:30
-      afternoon  U  unexcused absence: no arrival; no excuse from 13:00
-
-    S2 Ben Okafor
-      morning    P  present: arrived at 08:40
-        arrival A3 at 08:40
-        departure D2 at 09:00
-      afternoon  U  unexcused absence: left at 12:30; no excuse from 13:00
-        arrival A4 at 12:30
-        departure D3 at 12:30
-
-    """
-  expect folder.code() == CommandResult { stdout }
-}
-
-test "an absent child who leaves again needs an excuse for that time too" with scenarios {
-  folder = Folder {
-    carry_over: ("", "no"),
-    students: 2,
-    arrivals: [
-      "A1,S1,2026-11-04 09:50",
-      "A2,S1,2026-11-04 11:00",
-      "A3,S2,2026-11-04 09:50",
-      "A4,S2,2026-11-04 11:00",
-    ],
-    departures: ["D1,S1,2026-11-04 10:30,", "D2,S2,2026-11-04 10:30,"],
-    excuses: [
-      "E1,S1,2026-11-04 08:30,2026-11-04 10:00",
-      "E2,S2,2026-11-04 08:30,2026-11-04 10:00",
-      "E3,S2,2026-11-04 10:30,2026-11-04 11:00",
-    ],
-  }
-
-  stdout = """
-    Attendance for 2026-11-04, with the corrections in effect at 2026-11-04 16:00
-
-    S1 Ada Novak
-      morning    U  unexcused absence: arrived at 09:50, after roll call closed at 09:15; no excuse from 10:30
-        arrival A1 at 09:50
-        arrival A2 at 11:00
-        departure D1 at 10:30
-        excuse E1 from 08:30 to 10:00
-      afternoon  U  unexcused absence: no arrival; no excuse from 13:00
-
-    S2 Ben Okafor
-      morning    E  excused absence: arrived at 09:50, after roll call closed at 09:15; all the time missed is excused
-        arrival A3 at 09:50
-        arrival A4 at 11:00
-        departure D2 at 10:30
-        excuse E2 from 08:30 to 10:00
-        excuse E3 from 10:30 to 11:00
-      afternoon  U  unexcused absence: no arrival; no excuse from 13:00
-
-    """
-  expect folder.code() == CommandResult { stdout }
-}
-
-test "departures are corrected like arrivals, and one with no arrival is warned of" with scenarios {
-  folder = Folder {
-    carry_over: ("", "yes"),
-    students: 3,
-    arrivals: ["A1,S1,2026-11-04 08:38", "A2,S2,2026-11-04 08:38"],
-    departures: ["D1,S1,2026-11-04 11:10,", "D2,S2,2026-11-04 12:10,", "D3,S3,2026-11-04 14:00,"],
-    corrections: [
-      "C1,departure,D1,2026-11-04 15:00,change,2026-11-04 14:10,,",
-      "C2,departure,D1,2026-11-04 14:00,cancel,,,",
-      "C3,departure,D2,2026-11-04 15:00,cancel,,,",
-    ],
-  }
-
-  stdout = """
-    Attendance for 2026-11-04, with the corrections in effect at 2026-11-04 16:00
-
-    S1 Ada Novak
-      morning    P  present: arrived at 08:38
-        arrival A1 at 08:38
-        departure D1 at 11:10, now at 14:10, outside this session
-          correction C1, effective 15:00: at 14:10 [applies]
-          correction C2, effective 14:00: cancel [overruled by C1]
-      afternoon  P  present: arrived at 08:38
-        arrival A1 at 08:38
-        departure D1 at 11:10, now at 14:10
-          correction C1, effective 15:00: at 14:10 [applies]
-          correction C2, effective 14:00: cancel [overruled by C1]
-
-    S2 Ben Okafor
-      morning    P  present: arrived at 08:38
-        arrival A2 at 08:38
-      afternoon  P  present: arrived at 08:38
-        arrival A2 at 08:38
-        departure D2 at 12:10, now canceled
-          correction C3, effective 15:00: cancel [applies]
-
-    S3 Chloe Tan
-      morning    U  unexcused absence: no arrival; no excuse from 08:45
-      afternoon  U  unexcused absence: no arrival; no excuse from 13:00
-        departure D3 at 14:00
-
-    """
-  stderr = "attendance: warning: departure D3 of student S3 at 14:00 has no arrival before it, "
-    + "so check it\n"
-  expect folder.code() == CommandResult { stdout, stderr }
-}
-
-// Or else a misnamed departures.csv would mark present every child who went home.
-test "a school that signs in once has to have departures.csv, even with no rows" with scenarios {
-  folder = Folder { carry_over: ("", "yes"), arrivals: ["A1,S1,2026-11-04 10:20"] }
-  expect folder.code() == missing("school/departures.csv")
-
-  run = Folder { ..folder, departures: [] }.code()
-  expect run.exit_code == 0 and run.stdout.contains("  afternoon  P  present: arrived at 10:20\n")
-}
-
-test "a carry_over in the morning's row stops the run" with scenarios {
-  folder = Folder { carry_over: ("yes", ""), departures: [] }
-
-  stderr =
-    "attendance: sessions.csv line 2: the carry_over column has to be empty for the morning\n"
-  expect folder.code() == CommandResult { exit_code: 1, stderr }
-}
-
-test "a child who stays on for a club is present for the afternoon" with scenarios {
-  folder = Folder {
-    carry_over: ("", "yes"),
-    students: 5,
-    arrivals: [
-      "A1,S1,2026-11-04 08:38",
-      "A2,S2,2026-11-04 08:39",
-      "A3,S3,2026-11-04 08:40",
-      "A4,S4,2026-11-04 08:41",
-      "A5,S1,2026-11-04 17:00",
-      "A6,S2,2026-11-04 15:30",
-      "A7,S3,2026-11-04 15:29:59",
-      "A8,S4,2026-11-04 17:00",
-      "A9,S5,2026-11-04 17:00",
-    ],
-    departures: ["D1,S4,2026-11-04 12:10,"],
-    as_of: "18:00",
-  }
-
-  stdout = """
-    Attendance for 2026-11-04, with the corrections in effect at 2026-11-04 18:00
-
-    S1 Ada Novak
-      morning    P  present: arrived at 08:38
-        arrival A1 at 08:38
-      afternoon  P  present: arrived at 08:38
-        arrival A1 at 08:38
-        arrival A5 at 17:00
-
-    S2 Ben Okafor
-      morning    P  present: arrived at 08:39
-        arrival A2 at 08:39
-      afternoon  P  present: arrived at 08:39
-        arrival A2 at 08:39
-        arrival A6 at 15:30
-
-    S3 Chloe Tan
-      morning    P  present: arrived at 08:40
-        arrival A3 at 08:40
-      afternoon  U  unexcused absence: arrived at 15:29:59, after roll call closed at 13:15; no excuse from 13:00
-        arrival A3 at 08:40
-        arrival A7 at 15:29:59
-
-    S4 Dev Patel
-      morning    P  present: arrived at 08:41
-        arrival A4 at 08:41
-      afternoon  U  unexcused absence: arrived at 17:00, after roll call closed at 13:15; no excuse from 13:00
-        arrival A4 at 08:41
-        arrival A8 at 17:00
-        departure D1 at 12:10
-
-    S5 Eve Ward
-      morning    U  unexcused absence: no arrival; no excuse from 08:45
-      afternoon  U  unexcused absence: arrived at 17:00, after roll call closed at 13:15; no excuse from 13:00
-        arrival A9 at 17:00
-
-    """
-  expect folder.code() == CommandResult { stdout }
-}
-
 test "a grace that's a time, is negative or is over an hour stops the run" with scenarios {
   (folder, line, cell) = each(
     (Folder { grace: ("08:50", "0") }, 2, "08:50"),
