@@ -20,6 +20,7 @@ pub data Folder {
   carry_over: (Str, Str)? = none,  // likewise
   grace: (Str, Str)? = none,       // likewise
   morning_closes: Str = "09:15",
+  codes: (Str, Str) = ("P,L,E,U", "P,L,E,U"),  // the morning's and the afternoon's
   students: Size = 1,
   arrivals: List<Str> = ["A1,S1,2026-11-04 08:38"],
   departures: List<Str>? = none,
@@ -36,8 +37,8 @@ fn write_rows(name: Str, heading: Str, rows: [Str]) {
 
 fn Folder.write_sessions(self) {
   var heading = "session,starts,roll_closes,ends,present,late,excused,unexcused"
-  var morning = "morning,08:45,{@morning_closes},12:00,P,L,E,U"
-  var afternoon = "afternoon,13:00,13:15,15:30,P,L,E,U"
+  var morning = "morning,08:45,{@morning_closes},12:00,{@codes.0}"
+  var afternoon = "afternoon,13:00,13:15,15:30,{@codes.1}"
   for (column, cells) in [("opens", @opens), ("carry_over", @carry_over), ("grace", @grace)] {
     (first, second) = cells else continue
     heading.add(",{column}")

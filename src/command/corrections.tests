@@ -13,6 +13,42 @@ fn waits(correction: Str, until: Str) -> Text {
   "correction {correction} isn't in effect until {until}, so check its effective time"
 }
 
+test "each correction is listed with what became of it, and a tie that agrees isn't warned of" {
+  folder = Folder {
+    arrivals: ["A1,S1,2026-11-04 13:30"],
+    excuses: ["E1,S1,2026-11-04,2026-11-04"],
+    corrections: [
+      "C1,excuse,E1,2026-11-04 09:00,cancel,,,",
+      "C10,excuse,E1,2026-11-04 11:00,change,,2026-11-04 08:30,2026-11-04 12:00",
+      "C9,excuse,E1,2026-11-04 11:00,change,,2026-11-04 08:30,2026-11-04 12:00",
+      "C2,excuse,E1,2026-11-04 15:00,cancel,,,",
+    ],
+    as_of: "14:00",
+  }
+
+  stdout = """
+    Attendance for 2026-11-04, with the corrections in effect at 2026-11-04 14:00
+
+    S1 Ada Novak
+      morning    E  excused absence: no arrival; all the time missed is excused
+        excuse E1 from 00:00 to the end of 2026-11-04, now from 08:30 to 12:00
+          correction C1, effective 09:00: cancel [overruled by C10]
+          correction C10, effective 11:00: from 08:30 to 12:00 [applies]
+          correction C9, effective 11:00: from 08:30 to 12:00 [same as C10]
+          correction C2, effective 15:00: cancel [not in effect yet]
+      afternoon  U  unexcused absence: arrived at 13:30, after roll call closed at 13:15; no excuse from 13:00
+        arrival A1 at 13:30
+        excuse E1 from 00:00 to the end of 2026-11-04, now from 08:30 to 12:00, outside this session
+          correction C1, effective 09:00: cancel [overruled by C10]
+          correction C10, effective 11:00: from 08:30 to 12:00 [applies]
+          correction C9, effective 11:00: from 08:30 to 12:00 [same as C10]
+          correction C2, effective 15:00: cancel [not in effect yet]
+
+    """
+  stderr = warned(["the school day isn't over at 2026-11-04 14:00, so codes may change"])
+  expect folder.code() == CommandResult { stdout, stderr }
+}
+
 test "an accented letter doesn't make a shorter id win a tie" {
   folder = Folder {
     arrivals: ["A1,S1,2026-11-04 09:40"],

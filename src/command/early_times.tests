@@ -110,6 +110,16 @@ test "a departure typed 1:00 for one o'clock stops the run, until it's corrected
   expect Folder { ..folder, corrections: [correction] }.code().exit_code == 0
 }
 
+test "a departure that's corrected to before the opening time is blamed on corrections.csv" {
+  folder = Folder {
+    departures: ["D1,S1,2026-11-04 12:10,"],
+    corrections: ["C1,departure,D1,2026-11-04 14:00,change,2026-11-04 1:10,,"],
+  }
+
+  expect folder.code()
+    == refused([too_early("corrections.csv: departure D1 of student S1 is corrected to 01:10")])
+}
+
 test "an afternoon's excuse typed from 1:00 to 3:30 excuses nothing, but is warned of" {
   folder = Folder { excuses: ["E1,S1,2026-11-04 1:00,2026-11-04 3:30"] }
 
@@ -119,6 +129,29 @@ test "an afternoon's excuse typed from 1:00 to 3:30 excuses nothing, but is warn
     "  afternoon  U  unexcused absence: no arrival; no excuse from 13:00",
   ])
   stderr = warned([too_early("excuse E1 of student S1 starts at 01:00 and ends at 03:30")])
+  expect folder.code() == CommandResult { stdout, stderr }
+}
+
+test "an excuse that's corrected to 1:00 to 3:30 is warned of as corrected" {
+  folder = Folder {
+    excuses: ["E1,S1,2026-11-04 13:00,2026-11-04 14:00"],
+    corrections: ["C1,excuse,E1,2026-11-04 14:00,change,,2026-11-04 1:00,2026-11-04 3:30"],
+    as_of: "18:00",
+  }
+
+  stdout = """
+    Attendance for 2026-11-04, with the corrections in effect at 2026-11-04 18:00
+
+    S1 Ada Novak
+      morning    P  present: arrived at 08:38
+        arrival A1 at 08:38
+      afternoon  U  unexcused absence: no arrival; no excuse from 13:00
+        excuse E1 from 13:00 to 14:00, now from 01:00 to 03:30, outside this session
+          correction C1, effective 14:00: from 01:00 to 03:30 [applies]
+
+    """
+  stderr =
+    warned([too_early("excuse E1 of student S1, as corrected, starts at 01:00 and ends at 03:30")])
   expect folder.code() == CommandResult { stdout, stderr }
 }
 

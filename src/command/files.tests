@@ -38,10 +38,39 @@ test "a departures.csv with no rows changes nothing" {
 test "a line of spaces, or a space before a quoted cell, doesn't stop the run" {
   expect_same_report(Folder { ..full_folder(), edits: [:add_row("arrivals.csv", each(" ", ","))] })
 
-  expect_same_report(Folder {
-    ..full_folder(),
-    departures: [`D1, S1, 2026-11-03 12:10, "cough, cold"`],
-  })
+  excuses = """
+    id,student,from,to,note
+    E1,S2,2026-11-04,2026-11-04,
+    E2, S1, 2026-11-03, 2026-11-03, "cough, cold"
+
+    """
+  expect_same_report(Folder { ..full_folder(), edits: [:write("excuses.csv", excuses)] })
+}
+
+test "files are read as a spreadsheet saves them" {
+  students = "\u{feff}Name,ID,Class\r\n\"Okafor, Ben\",S2,4B\r\n,,\r\n, S1 ,4B\r\n"
+  arrivals = "\u{feff}Time,Student,ID,Note\r\n2026-11-04 8:30,S1,A1,\r\n\r\n"
+    + "2026-11-04T08:45:01,S2,A2, \"bus, again\"\r\n"
+  folder = Folder {
+    edits: [:write("students.csv", students), :write("arrivals.csv", arrivals)],
+    as_of: "18:00",
+  }
+
+  stdout = """
+    Attendance for 2026-11-04, with the corrections in effect at 2026-11-04 18:00
+
+    S2 Okafor, Ben
+      morning    L  late: arrived at 08:45:01, after the start at 08:45
+        arrival A2 at 08:45:01 (bus, again)
+      afternoon  U  unexcused absence: no arrival; no excuse from 13:00
+
+    S1
+      morning    P  present: arrived at 08:30
+        arrival A1 at 08:30
+      afternoon  U  unexcused absence: no arrival; no excuse from 13:00
+
+    """
+  expect folder.code() == CommandResult { stdout }
 }
 
 test "one bad row in any file stops the run, even if it's for another day" {
@@ -70,14 +99,19 @@ test "bad rows are all reported, and no codes are printed" {
   ])
 }
 
-test "a code that's shared by an absence and a child who came stops the run" {
-  sessions = """
-    session,starts,roll_closes,ends,present,late,excused,unexcused
-    morning,08:45,09:15,12:00,P,L,E,U
-    afternoon,13:00,13:15,15:30,P,L,E,L
+test "a departure's id and student are checked, whatever its day" {
+  folder = Folder {
+    departures: ["D1,S1,2026-11-04 12:10,", "D1,S1,2026-11-04 14:10,", "D2,S9,2026-11-03 12:10,"],
+  }
 
-    """
-  expect Folder { edits: [:write("sessions.csv", sessions)] }.code() == refused([
+  expect folder.code() == refused([
+    `departures.csv line 3: the id "D1" is used twice`,
+    `departures.csv line 4: there's no student "S9" in students.csv`,
+  ])
+}
+
+test "a code that's shared by an absence and a child who came stops the run" {
+  expect Folder { codes: ("P,L,E,U", "P,L,E,L") }.code() == refused([
     `sessions.csv line 3: "L" is the code both for an absence and for present or late, so change one`,
   ])
 }

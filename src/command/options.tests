@@ -53,6 +53,21 @@ test "a run before the end of the day, or on a day with no arrivals, is warned o
   expect run.stderr == stderr
 }
 
+test "a day on which nobody arrived is still coded" {
+  folder = Folder { arrivals: ["A1,S1,2026-11-03 08:30"], as_of: "18:00" }
+
+  stdout = """
+    Attendance for 2026-11-04, with the corrections in effect at 2026-11-04 18:00
+
+    S1 Ada Novak
+      morning    U  unexcused absence: no arrival; no excuse from 08:45
+      afternoon  U  unexcused absence: no arrival; no excuse from 13:00
+
+    """
+  stderr = warned(["nobody arrived on 2026-11-04, so check the date"])
+  expect folder.code() == CommandResult { stdout, stderr }
+}
+
 test "a run in the morning is warned of, though --as-of names the end of the day" {
   // By the clock, the second arrival and the correction are both still to come.
   folder = Folder {

@@ -44,13 +44,19 @@ test "ditto marks can't lose an arrival or a student, even if one is in a short 
     == runs_on(name, line)
 }
 
-test "an extra column is ignored, though its name has a line break" {
-  sessions = """
-    session,starts,roll_closes,ends,present,late,excused,unexcused
-    morning,08:45,09:15,12:00,P,P,A,A
-    afternoon,13:00,13:15,15:30,P,P,A,A
+test "a ditto mark gets the blame, though it runs on into a note that's quoted properly" {
+  arrivals = """
+    id,student,time,note
+    A1,S1,2026-11-04 08:38,bus
+    A2,S2,2026-11-04 08:39,"
+    A3,S3,2026-11-04 08:40,"car, with Dad"
 
     """
+  expect Folder { students: 3, edits: [:write("arrivals.csv", arrivals)] }.code()
+    == runs_on("arrivals.csv", 3)
+}
+
+test "an extra column is ignored, though its name has a line break" {
   students = """
     id,name,"Parent
     phone",class
@@ -59,8 +65,9 @@ test "an extra column is ignored, though its name has a line break" {
 
     """
   folder = Folder {
+    codes: ("P,P,A,A", "P,P,A,A"),
     arrivals: ["A1,S1,2026-11-04 08:50"],
-    edits: [:write("sessions.csv", sessions), :write("students.csv", students)],
+    edits: [:write("students.csv", students)],
   }
 
   stdout = adas_report([
