@@ -1,14 +1,10 @@
 // Reads the students and their records, and checks that they refer to each other properly.
-import ./records { Correction, Record }
+import ./records { Correction, Kind, Record }
 import ./register { Student }
 import ./sheet { BadRow, Row }
 import ./wall_clock { Period, Time }
 
 pub const students_file = "students.csv"
-pub const arrivals_file = "arrivals.csv"
-pub const departures_file = "departures.csv"
-pub const excuses_file = "excuses.csv"
-pub const corrections_file = "corrections.csv"
 
 // The text of each file. A school needn't have one for departures.
 pub data Files {
@@ -21,12 +17,6 @@ pub data Files {
 
 // A record that's waiting for its corrections, before it's handed to its student.
 data Filed<T> { student: Text, record: Record<T> }
-
-table Kind  | with_article: Str {
-  arrival   | "an arrival"
-  departure | "a departure"
-  excuse    | "an excuse"
-}
 
 type Action = change | cancel
 
@@ -62,14 +52,14 @@ fn read_students(text: Str) -> Map<Text, Student> {
 }
 
 fn read_records<T: Owned>(
-  file: Str,
+  kind: Kind,
   text: Str,
   columns: [Str],
   students: Map<Text, Student>,
   read_value: fn(Row) -> T fails BadRow,
 ) -> Map<Text, Filed<T>> {
   var filed = Map<Text, Filed<T>>(), ids = Set<Text>()
-  sheet.each_row(file, text, columns, row => {
+  sheet.each_row(kind.file, text, columns, row => {
     id = new_id(row, edit ids)
     student = row.required("student")
     if not students.has(student) {
@@ -120,7 +110,7 @@ fn read_corrections(
 ) {
   var ids = Set<Text>()
   columns = ["id", "kind", "record", "effective", "action", "time", "from", "to"]
-  sheet.each_row(corrections_file, text, columns, row => {
+  sheet.each_row(records.corrections_file, text, columns, row => {
     id = new_id(row, edit ids)
     kind =
       row.parsed("kind", "arrival, departure or excuse", cell => Kind.from_name(cell.lower_ascii()))
@@ -137,19 +127,14 @@ fn read_corrections(
 pub fn read(files: Files) -> List<Student> {
   var students = read_students(files.students)
   time_columns = ["id", "student", "time"]
-  var arrivals = read_records(arrivals_file, files.arrivals, time_columns, students, read_time)
+  var arrivals = read_records(:arrival, files.arrivals, time_columns, students, read_time)
   var departures = match files.departures {
-    some(text) => read_records(departures_file, text, time_columns, students, read_time)
+    some(text) => read_records(:departure, text, time_columns, students, read_time)
     none => Map<Text, Filed<Time>>()
   }
 
-  var excuses = read_records(
-    excuses_file,
-    files.excuses,
-    ["id", "student", "from", "to"],
-    students,
-    read_excuse,
-  )
+  var excuses =
+    read_records(:excuse, files.excuses, ["id", "student", "from", "to"], students, read_excuse)
   read_corrections(files.corrections, edit arrivals, edit departures, edit excuses)
 
   for _, filed in arrivals {

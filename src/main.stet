@@ -10,6 +10,7 @@ import system
 import time { Date }
 import zone
 import ./loading
+import ./records { Kind }
 import ./report { Report }
 import ./school
 import ./sheet { BadFile }
@@ -43,7 +44,7 @@ fn read_clock() -> Time {
 // who went home. A broken link fails to read as if it were missing, so this asks whether it's
 // there.
 fn read_departures(folder: Path, is_required: Bool) -> Text? {
-  path: Path = "{folder}/{loading.departures_file}"
+  path: Path = "{folder}/{Kind.departure.file}"
   if is_required or io.exists(path) { io.read_text(path) } else { none }
 }
 
@@ -51,10 +52,10 @@ fn make_report(folder: Path, date: Date, as_of: Time, now: Time) -> Report {
   settings = school.read(io.read_text("{folder}/{school.file}"), date)
   students = loading.read(loading.Files {
     students: io.read_text("{folder}/{loading.students_file}"),
-    arrivals: io.read_text("{folder}/{loading.arrivals_file}"),
+    arrivals: io.read_text("{folder}/{Kind.arrival.file}"),
     departures: read_departures(folder, is_required: settings.day.carries_over),
-    excuses: io.read_text("{folder}/{loading.excuses_file}"),
-    corrections: io.read_text("{folder}/{loading.corrections_file}"),
+    excuses: io.read_text("{folder}/{Kind.excuse.file}"),
+    corrections: io.read_text("{folder}/{records.corrections_file}"),
   })
 
   report.write(settings, students, as_of, now)

@@ -1,6 +1,14 @@
 // An arrival, departure or excuse with its corrections, and the rule for which correction wins.
 import ./wall_clock { Period, Time }
 
+pub table Kind | with_article: Str | file: Str {
+  arrival      | "an arrival"      | "arrivals.csv"
+  departure    | "a departure"     | "departures.csv"
+  excuse       | "an excuse"       | "excuses.csv"
+}
+
+pub const corrections_file = "corrections.csv"
+
 // A correction replaces the record's whole value, or cancels the record if `value` is none.
 pub data Correction<T> { id: Text, effective: Time, value: T?, note: Text = "" }
 

@@ -1,9 +1,8 @@
 // Writes each student's codes, with the reason for each and the records behind it.
 import printf
 import time { Date }
-import ./loading
 import ./marks { Decision }
-import ./records { Outcome, Record }
+import ./records { Kind, Outcome, Record }
 import ./register { Student }
 import ./school { School }
 import ./sheet { BadFile }
@@ -69,15 +68,15 @@ fn bracketed(note: Str) -> Text {
   if note.is_empty() { "" } else { " ({note})" }
 }
 
-fn tie_warning(kind: Str, record: Str, loser: Str, winner: Str) -> Text {
-  "corrections {loser} and {winner} to {kind} {record} disagree and have "
+fn tie_warning(kind: Kind, record: Str, loser: Str, winner: Str) -> Text {
+  "corrections {loser} and {winner} to {kind.name} {record} disagree and have "
     + "the same effective time, so the higher id, {winner}, was used"
 }
 
 // Whether there's a warning for each correction that ties with the record's winner and disagrees.
 spec fn warns_of_ties<T: Equal>(
   warnings: Set<Text>,
-  kind: Str,
+  kind: Kind,
   record: Record<T>,
   as_of: Time,
 ) -> Bool {
@@ -90,8 +89,8 @@ spec fn warns_of_ties<T: Equal>(
   }
 }
 
-fn future_warning(kind: Str, record: Str, correction: Str, effective: Time) -> Text {
-  "correction {correction} to {kind} {record} isn't in effect until {wall_clock.show(effective)}, "
+fn future_warning(kind: Kind, record: Str, correction: Str, effective: Time) -> Text {
+  "correction {correction} to {kind.name} {record} isn't in effect until {wall_clock.show(effective)}, "
     + "so check its effective time"
 }
 
@@ -109,7 +108,7 @@ fn before_opening(opens: Time, date: Date) -> Text {
 // Lists the record as it was first written, what it says now, and its corrections.
 fn Report.add_record<T: Copy + Equal>(
   edit self,
-  kind: Str,
+  kind: Kind,
   record: Record<T>,
   bears_on_session: fn(T) -> Bool,
   show: fn(T) -> Text,
@@ -125,11 +124,11 @@ fn Report.add_record<T: Copy + Equal>(
     }
   }
 
-  @add_line("    {kind} {record.id} {show(record.original)}{bracketed(record.note)}{status}")
+  @add_line("    {kind.name} {record.id} {show(record.original)}{bracketed(record.note)}{status}")
   @add_corrections(kind, record, show)
 }
 
-fn Report.add_corrections<T: Equal>(edit self, kind: Str, record: Record<T>, show: fn(T) -> Text) {
+fn Report.add_corrections<T: Equal>(edit self, kind: Kind, record: Record<T>, show: fn(T) -> Text) {
   claim warns_of_ties(@warnings, kind, record, @as_of)
   claim every warning in old @warnings { @warnings.has(warning) }
 
@@ -156,14 +155,14 @@ fn Report.add_corrections<T: Equal>(edit self, kind: Str, record: Record<T>, sho
 
     if is_doubtful(correction.effective, @opens) {
       @warnings.add(
-        "correction {correction.id} to {kind} {record.id} is effective at "
+        "correction {correction.id} to {kind.name} {record.id} is effective at "
           + "{wall_clock.show(correction.effective, @date)}, {before_opening(@opens, @date)}"
       )
     }
   }
 }
 
-fn Report.add_times(edit self, kind: Str, listed: [Record<Time>], window: Period) {
+fn Report.add_times(edit self, kind: Kind, listed: [Record<Time>], window: Period) {
   date = @date
   for record in listed {
     @add_record(
@@ -184,11 +183,11 @@ fn Report.add_session(edit self, school: School, student: Student, session: Sess
 
   listed = student.in_session(school.day, session)
   window = school.day.arrival_window(session)
-  @add_times("arrival", listed.arrivals, window)
-  @add_times("departure", listed.departures, window)
+  @add_times(:arrival, listed.arrivals, window)
+  @add_times(:departure, listed.departures, window)
   for record in listed.excuses {
     @add_record(
-      "excuse",
+      :excuse,
       record,
       period => period.overlaps(hours.period()),
       period => period.show(date),
@@ -268,8 +267,7 @@ spec fn is_early(student: Student, day: Day, as_of: Time) -> Bool {
 
 // Returns a line for each of a student's arrivals, or departures, that's before the morning opens.
 fn early_problems(
-  kind: Str,
-  own_file: Str,
+  kind: Kind,
   student: Str,
   times: [Record<Time>],
   day: Day,
@@ -283,13 +281,13 @@ fn early_problems(
     moment = record.current(as_of) else continue
     if not day.span.from <= moment < day.opens { continue }
     (file, verb) = if record.winner(as_of) is none {
-      (own_file, "is at")
+      (kind.file, "is at")
     } else {
-      (loading.corrections_file, "is corrected to")
+      (records.corrections_file, "is corrected to")
     }
 
     problems.push(
-      "{file}: {kind} {record.id} of student {student} "
+      "{file}: {kind.name} {record.id} of student {student} "
         + "{verb} {wall_clock.show(moment, date)}, {before_opening(day.opens, date)}"
     )
   }
@@ -303,19 +301,8 @@ fn refuse_early_times(day: Day, students: [Student], as_of: Time) {
 
   var problems = List<Text>()
   for student in students {
-    problems.append(
-      early_problems("arrival", loading.arrivals_file, student.id, student.arrivals, day, as_of)
-    )
-    problems.append(
-      early_problems(
-        "departure",
-        loading.departures_file,
-        student.id,
-        student.departures,
-        day,
-        as_of,
-      )
-    )
+    problems.append(early_problems(:arrival, student.id, student.arrivals, day, as_of))
+    problems.append(early_problems(:departure, student.id, student.departures, day, as_of))
   }
 
   if not problems.is_empty() { fail BadFile { problems } }
