@@ -1,11 +1,11 @@
 // Writes each student's codes, with the reason for each and the records behind it.
 import printf
 import time { Date }
+import ./early_times { is_early }
 import ./marks { Decision }
 import ./records { Kind, Outcome, Record }
 import ./register { Student }
 import ./school { School }
-import ./sheet { BadFile }
 import ./timetable { Day, Hours, Session }
 import ./wall_clock { Period, Time }
 
@@ -14,7 +14,7 @@ pub type Report {
   pub readonly text: Text = "",
   pub readonly warnings: Set<Text> = Set(),
   date: Date,
-  opens: Time,
+  day: Day,
   as_of: Time,
   now: Time,
 }
@@ -100,11 +100,6 @@ fn is_doubtful(moment: Time, opens: Time) -> Bool {
   0 < wall_clock.seconds_since_midnight(moment) < wall_clock.seconds_since_midnight(opens)
 }
 
-fn before_opening(opens: Time, date: Date) -> Text {
-  "before the morning opens at {wall_clock.show(opens, date)}, "
-    + "so check it, and use the 24-hour clock"
-}
-
 // Lists the record as it was first written, what it says now, and its corrections.
 fn Report.add_record<T: Copy + Equal>(
   edit self,
@@ -153,10 +148,10 @@ fn Report.add_corrections<T: Equal>(edit self, kind: Kind, record: Record<T>, sh
       @warnings.add(future_warning(kind, record.id, correction.id, correction.effective))
     }
 
-    if is_doubtful(correction.effective, @opens) {
+    if is_doubtful(correction.effective, @day.opens) {
       @warnings.add(
         "correction {correction.id} to {kind.name} {record.id} is effective at "
-          + "{wall_clock.show(correction.effective, @date)}, {before_opening(@opens, @date)}"
+          + "{wall_clock.show(correction.effective, @date)}, {early_times.advice(@day)}"
       )
     }
   }
@@ -240,7 +235,7 @@ fn Report.check_excuses(edit self, day: Day, student: Student) {
     excuse = record.current(@as_of) else continue
     var doubts = List<Text>()
     for (verb, moment) in [("starts", excuse.from), ("ends", excuse.to)] {
-      if day.span.has(moment) and is_doubtful(moment, @opens) {
+      if day.span.has(moment) and is_doubtful(moment, @day.opens) {
         doubts.push("{verb} at {wall_clock.show(moment, @date)}")
       }
     }
@@ -249,72 +244,18 @@ fn Report.check_excuses(edit self, day: Day, student: Student) {
     aside = if record.winner(@as_of) is none { "" } else { ", as corrected," }
     @warnings.add(
       "excuse {record.id} of student {student.id}{aside} {doubts.join(" and ")}, "
-        + before_opening(@opens, @date)
+        + early_times.advice(@day)
     )
   }
-}
-
-// Whether any of the records, as corrected, is on this day and before the morning opens.
-spec fn has_early(times: [Record<Time>], day: Day, as_of: Time) -> Bool {
-  any record in times {
-    record.current(as_of) is some(moment) and day.span.from <= moment < day.opens
-  }
-}
-
-spec fn is_early(student: Student, day: Day, as_of: Time) -> Bool {
-  has_early(student.arrivals, day, as_of) or has_early(student.departures, day, as_of)
-}
-
-// Returns a line for each of a student's arrivals, or departures, that's before the morning opens.
-fn early_problems(
-  kind: Kind,
-  student: Str,
-  times: [Record<Time>],
-  day: Day,
-  as_of: Time,
-) -> List<Text> {
-  claim result.is_empty() == not has_early(times, day, as_of)
-
-  date = wall_clock.date_of(day.span.from)
-  var problems = List<Text>()
-  for record in times {
-    moment = record.current(as_of) else continue
-    if not day.span.from <= moment < day.opens { continue }
-    (file, verb) = if record.winner(as_of) is none {
-      (kind.file, "is at")
-    } else {
-      (records.corrections_file, "is corrected to")
-    }
-
-    problems.push(
-      "{file}: {kind.name} {record.id} of student {student} "
-        + "{verb} {wall_clock.show(moment, date)}, {before_opening(day.opens, date)}"
-    )
-  }
-
-  problems
-}
-
-// Such a time was probably typed on the 12-hour clock, but only the clerk can know.
-fn refuse_early_times(day: Day, students: [Student], as_of: Time) {
-  claim succeeds == every student in students { not is_early(student, day, as_of) }
-
-  var problems = List<Text>()
-  for student in students {
-    problems.append(early_problems(:arrival, student.id, student.arrivals, day, as_of))
-    problems.append(early_problems(:departure, student.id, student.departures, day, as_of))
-  }
-
-  if not problems.is_empty() { fail BadFile { problems } }
 }
 
 pub fn write(school: School, students: [Student], as_of: Time, now: Time) -> Report {
   // There's a report just when nobody is said to have arrived or left before the morning opens.
   claim succeeds == every student in students { not is_early(student, school.day, as_of) }
 
-  refuse_early_times(school.day, students, as_of)
-  date = wall_clock.date_of(school.day.span.from)
-  var report = Report { date, opens: school.day.opens, as_of, now }
+  early_times.refuse(school.day, students, as_of)
+  date = school.day.date()
+  var report = Report { date, day: school.day, as_of, now }
   report.check_day(school.day, students)
   report.add_line(
     "Attendance for {date}, with the corrections in effect at {wall_clock.show(as_of)}"

@@ -1,4 +1,5 @@
 // The two sessions of the day that's being coded.
+import time { Date }
 import ./wall_clock { Period, Time }
 
 pub type Session = morning | afternoon
@@ -25,6 +26,11 @@ pub data Day {
   where span.from <= opens <= morning.starts
     and morning.ends <= afternoon.starts
     and afternoon.ends <= span.to
+
+pub fn Day.date(self) -> Date { wall_clock.date_of(@span.from) }
+
+// Leaves out the date if it's this day's.
+pub fn Day.show(self, moment: Time) -> Text { wall_clock.show(moment, @date()) }
 
 pub fn Day.hours(self, session: Session) -> Hours {
   match session {
