@@ -1,5 +1,5 @@
 import ./helpers { period, sessions_csv, today, when }
-import ./records { Correction }
+import ./records { Correction, Record }
 
 pub fn report_on(student: Student) -> Report {
   write(school.read(sessions_csv, today()), [student], as_of: when("16:00"), now: when("16:00"))
