@@ -264,6 +264,16 @@ test "the bad rows after two ditto marks are reported too" {
     == ["ages.csv line 2: {stray_quote}", "ages.csv line 4: the age column is empty"]
 }
 
+test "a row with two faults is refused for the one that's checked first" {
+  too_wide = "list.csv line 2: a row has a different number of cells than the header"
+  expect problems_of_any_rows("id,name\nid,name,\"\n\"\n") == [repeated_at(2)]
+  expect problems_of_any_rows("id,name\nS1,Ann,\"\n\"\nid,name\n")
+    == [runs_on_at(2), repeated_at(4)]
+  expect problems_of_any_rows("id,name\nS1,\"Ann\nS2,Bo\",x\nid,name\n") == [too_wide]
+  expect problems_of_any_rows("id,id,\"\n\"\n") == [runs_on_at(1)]
+  expect problems_of_any_rows("id,id\n") == ["list.csv line 1: two columns have the same name"]
+}
+
 // An extra column's name, as a spreadsheet saves it. A number goes after it, to make it unique.
 table ExtraName | text: Str {
   plain         | "class"
