@@ -1,6 +1,7 @@
 // Reads a CSV file a row at a time, and collects what's wrong with it.
 import csv
 import unicode
+import ./stray_quotes
 
 // Each problem is a line for the clerk that says where it is.
 pub data BadFile { problems: List<Text> }
@@ -27,34 +28,25 @@ pub fn Row.parsed<T: Owned>(self, column: Str, expected: Str, parse: fn(Str) -> 
   parse(cell) else fail BadRow { message: "{column} is \"{cell}\", but should be {expected}" }
 }
 
-const line_ends = ascii_set("\r\n")
+// Like `reader.next()`, but skips empty rows. A spreadsheet saves one as a line of commas.
+fn next_filled(edit reader: csv.Reader) -> Bool {
+  claim if succeeds { csv.Reader.next never failed }
+  claim if succeeds and result { reader.remaining().size < old reader.remaining().size }
 
-// A ditto mark is a quote that's alone in its cell. It's read as opening a quoted cell, which
-// swallows any rows up to the next quote, and has nothing before its first comma or line's end.
-fn has_ditto_mark(cells: [Text]) -> Bool {
-  cells.any(cell => {
-    end = cell.bytes.find_in(line_ends) else return false
-    (typed, _) = cell[..end].cut(',')
-    unicode.trim(typed).is_empty()
-  })
+  while reader.next() {
+    invariant reader.remaining().size <= old reader.remaining().size
+
+    if not reader.row.all(is_empty_cell) { return true }
+  }
+
+  false
 }
 
-// Any two stray quotes turn all that's between them into one cell, and that's still valid CSV. What
-// may give it away is that more than one of the lines has a row's `width`.
-fn hides_a_row(cells: [Text], width: Size) -> Bool {
-  cells.any(cell => cell.has('\n'))
-    and cells.join(",").lines().count(line => line.count(",") + 1 >= width) > 1
+// A cell with only a line break in it was typed as two ditto marks. Its row has to be refused, and
+// not skipped.
+fn is_empty_cell(cell: Text) -> Bool {
+  unicode.trim(cell).is_empty() and not cell.has('\n') and not cell.has('\r')
 }
-
-// A line break in a name that holds no comma is just how the name was wrapped. Taking it out can
-// join two short lines into a wide one, so the heading has to look wrong both with and without it.
-fn heading_hides_a_row(names: [Text], width: Size) -> Bool {
-  unwrapped = names.map(name => if name.has(',') { name } else { name.replace("\n", " ") })
-  hides_a_row(names, width) and hides_a_row(unwrapped, width)
-}
-
-const stray_quote =
-  "a quote runs on into what looks like another row, so remove it, or put its cell on one line"
 
 // A list that was pasted in may have its columns in another order, or other extra ones, and it may
 // bring its file's byte order mark.
@@ -64,38 +56,19 @@ fn is_heading(cells: [Text], columns: [Str]) -> Bool {
   }))
 }
 
-// Like `reader.next()`, but skips empty rows. A spreadsheet saves one as a line of commas.
-fn next_filled(edit reader: csv.Reader) -> Bool {
-  claim if succeeds { csv.Reader.next never failed }
-  claim if succeeds and result { reader.remaining().size < old reader.remaining().size }
+// The next three functions say all that's refused in any file, in the order that it's checked.
+// After a BadRow in `check_row`, the later rows are still read. Every other failure ends the file.
 
-  while reader.next() {
-    invariant reader.remaining().size <= old reader.remaining().size
-
-    is_filled = reader.row.any(cell => not unicode.trim(cell).is_empty())
-    if is_filled or has_ditto_mark(reader.row) { return true }
-  }
-
-  false
-}
-
-// Reads the column names, which have to include `columns`.
-fn read_names(file: Str, edit reader: csv.Reader, columns: [Str]) -> List<Text> {
-  names: List<Text> = if next_filled(edit reader) {
-    reader.row.map(name => unicode.trim(name).lower_ascii())
-  } else {
-    []
-  }
-
+// Checks the first row that isn't empty, and returns its names. They have to include `columns`.
+fn read_heading(file: Str, cells: [Text], line: Size, columns: [Str]) -> List<Text> {
   // If this line hides a row, its own width may be wrong.
-  if has_ditto_mark(reader.row) or heading_hides_a_row(reader.row, columns.size) {
-    fail BadFile { problems: ["{file} line {reader.line}: {stray_quote}"] }
+  if stray_quotes.has_ditto_mark(cells) or stray_quotes.heading_hides_a_row(cells, columns.size) {
+    fail BadFile { problems: [problem(file, line, stray_quotes.message)] }
   }
 
+  names = cells.map(name => unicode.trim(name).lower_ascii())
   named = names.filter(name => not name.is_empty())
-  if Set.of(named).size < named.size {
-    fail csv.ParseError { line: reader.line, kind: :duplicate_column }
-  }
+  if Set.of(named).size < named.size { fail csv.ParseError { line, kind: :duplicate_column } }
 
   missing = columns.filter(column => not names.any(name => name == column))
   if not missing.is_empty() {
@@ -105,6 +78,31 @@ fn read_names(file: Str, edit reader: csv.Reader, columns: [Str]) -> List<Text> 
   names
 }
 
+// Checks a row below the heading, which has `width` names.
+fn check_row(cells: [Text], line: Size, width: Size, columns: [Str]) {
+  claim if succeeds { cells.size == width }
+
+  if is_heading(cells, columns) {
+    fail BadRow { message: "this row repeats the column names, so remove it" }
+  }
+
+  if stray_quotes.has_ditto_mark(cells) { fail BadRow { message: stray_quotes.message } }
+  if cells.size != width { fail csv.ParseError { line, kind: :wrong_cell_count } }
+  if stray_quotes.hides_a_row(cells, width) { fail BadRow { message: stray_quotes.message } }
+}
+
+// Says why a line isn't valid CSV. A ditto mark can run on into a good quoted cell, whose line
+// would then get the blame. `reader.row` holds the cells that were read before the error.
+fn csv_problem(file: Str, reader: csv.Reader, error: csv.ParseError) -> Text {
+  if stray_quotes.has_ditto_mark(reader.row) {
+    problem(file, reader.line, stray_quotes.message)
+  } else {
+    problem(file, error.line, "{error.kind.message()}")
+  }
+}
+
+fn problem(file: Str, line: Size, message: Str) -> Text { "{file} line {line}: {message}" }
+
 // A claim can't name a closure's calls, so it names these.
 fn offer(row: Row, handle: fn(Row) fails BadRow) { handle(row) }
 
@@ -112,49 +110,30 @@ fn offer(row: Row, handle: fn(Row) fails BadRow) { handle(row) }
 // that aren't in `columns` are allowed.
 pub fn each_row(file: Str, text: Str, columns: [Str], handle: fn(Row) fails BadRow) {
   // A row that's refused, or a line that isn't valid CSV, is never just skipped.
-  claim if succeeds { offer never failed and csv.Reader.next never failed }
+  claim if succeeds {
+    check_row never failed and offer never failed and csv.Reader.next never failed
+  }
 
   // `csv.named_reader` would refuse an empty row that has the wrong number of commas.
   tidied = csv.repair(text, ',', csv.Leniency { trim_around_quotes: true })
   var reader = csv.reader(tidied, ',')
   var problems = List<Text>()
   {
-    names = read_names(file, edit reader, columns)
+    heading: List<Text> = if next_filled(edit reader) { reader.row } else { [] }
+    names = read_heading(file, heading, reader.line, columns)
     while next_filled(edit reader) {
       invariant csv.Reader.next never failed
-      invariant offer never failed or not problems.is_empty()
+      invariant (check_row never failed and offer never failed) or not problems.is_empty()
 
-      if is_heading(reader.row, columns) {
-        problems.push("{file} line {reader.line}: this row repeats the column names, so remove it")
-        continue
-      }
-
-      if has_ditto_mark(reader.row) {
-        problems.push("{file} line {reader.line}: {stray_quote}")
-        continue
-      }
-
-      if reader.row.size != names.size {
-        fail csv.ParseError { line: reader.line, kind: :wrong_cell_count }
-      }
-
-      if hides_a_row(reader.row, names.size) {
-        problems.push("{file} line {reader.line}: {stray_quote}")
-        continue
-      }
-
-      offer(Row { names, cells: reader.row }, handle) catch e {
-        problems.push("{file} line {reader.line}: {e.message}")
+      {
+        check_row(reader.row, reader.line, names.size, columns)
+        offer(Row { names, cells: reader.row }, handle)
+      } catch BadRow(e) {
+        problems.push(problem(file, reader.line, e.message))
       }
     }
   } catch csv.ParseError(e) {
-    // A ditto mark can run on into a good quoted cell, whose line would then get the blame.
-    // `reader.row` holds the cells that were read before the error.
-    if has_ditto_mark(reader.row) {
-      problems.push("{file} line {reader.line}: {stray_quote}")
-    } else {
-      problems.push("{file} line {e.line}: {e.kind.message()}")
-    }
+    problems.push(csv_problem(file, reader, e))
   }
 
   if not problems.is_empty() { fail BadFile { problems } }

@@ -206,7 +206,7 @@ test "a row that only resembles the heading is kept" {
   expect problems_of_any_rows("id,name\n{row}\n") == []
 }
 
-fn runs_on_at(line: Int) -> Text { "list.csv line {line}: {stray_quote}" }
+fn runs_on_at(line: Int) -> Text { "list.csv line {line}: {stray_quotes.message}" }
 
 // Every line of up to `max_width` cells that has `cell` as one of them.
 fn lines_with(cell: Str, max_width: Size) -> List<Text> {
@@ -261,7 +261,7 @@ test "a quoted cell is no ditto mark if it's on one line, or begins with anythin
 
 test "the bad rows after two ditto marks are reported too" {
   expect problems("name,age\nAnn,\"\n\"\nBo,\n")
-    == ["ages.csv line 2: {stray_quote}", "ages.csv line 4: the age column is empty"]
+    == ["ages.csv line 2: {stray_quotes.message}", "ages.csv line 4: the age column is empty"]
 }
 
 test "a row with two faults is refused for the one that's checked first" {
