@@ -73,13 +73,6 @@ fn read_records<T: Owned>(
   filed
 }
 
-// A value in a column that doesn't apply means that the clerk expected something else to happen.
-fn refuse_values(row: Row, columns: [Str], purpose: Str) {
-  if columns.first_where(column => not row.optional(column).is_empty()) is some(column) {
-    fail BadRow { message: "the {column} column has to be empty to {purpose}" }
-  }
-}
-
 fn add_correction<T: Owned>(
   row: Row,
   id: Str,
@@ -90,12 +83,12 @@ fn add_correction<T: Owned>(
   target = row.required("record")
   edit found = filed.get(target) else fail BadRow { message: "there's no {kind.name} \"{target}\"" }
   effective = row.parsed("effective", date_or_time, wall_clock.parse_start)
-  action = row.parsed("action", "change or cancel", cell => Action.from_name(cell.lower_ascii()))
-  purpose = "{action.name} {kind.with_article}"
+  action = row.keyword("action", "change or cancel", Action.from_name)
+  purpose = "to {action.name} {kind.with_article}"
   match (action, kind) {
-    (:cancel, _) => refuse_values(row, ["time", "from", "to"], purpose)
-    (:change, :arrival | :departure) => refuse_values(row, ["from", "to"], purpose)
-    (:change, :excuse) => refuse_values(row, ["time"], purpose)
+    (:cancel, _) => row.refuse_values(["time", "from", "to"], purpose)
+    (:change, :arrival | :departure) => row.refuse_values(["from", "to"], purpose)
+    (:change, :excuse) => row.refuse_values(["time"], purpose)
   }
 
   value: T? = if action is :change { read_value(row) } else { none }
@@ -112,8 +105,7 @@ fn read_corrections(
   columns = ["id", "kind", "record", "effective", "action", "time", "from", "to"]
   sheet.each_row(records.corrections_file, text, columns, row => {
     id = new_id(row, edit ids)
-    kind =
-      row.parsed("kind", "arrival, departure or excuse", cell => Kind.from_name(cell.lower_ascii()))
+    kind = row.keyword("kind", "arrival, departure or excuse", Kind.from_name)
     match kind {
       :arrival => add_correction(row, id, kind, edit arrivals, read_time)
       :departure => add_correction(row, id, kind, edit departures, read_time)

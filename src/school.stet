@@ -85,13 +85,7 @@ type Answer = yes | no
 
 fn read_carry_over(row: Row) -> Bool {
   if row.optional("carry_over").is_empty() { return false }
-  row.parsed("carry_over", "yes or no", cell => Answer.from_name(cell.lower_ascii())) is :yes
-}
-
-fn refuse_value(row: Row, column: Str, session: Session) {
-  if not row.optional(column).is_empty() {
-    fail BadRow { message: "the {column} column has to be empty for the {session.name}" }
-  }
+  row.keyword("carry_over", "yes or no", Answer.from_name) is :yes
 }
 
 // Returns the code as the report prints it, so that two which differ here differ there too.
@@ -116,8 +110,7 @@ fn bad_file(message: Str) -> BadFile { BadFile { problems: ["{file}: {message}"]
 pub fn read(text: Str, date: Date) -> School {
   var sessions = Map<Session, (Hours, Codes)>(), opening: Time? = none, carries_over = false
   sheet.each_row(file, text, columns, row => {
-    session =
-      row.parsed("session", "morning or afternoon", cell => Session.from_name(cell.lower_ascii()))
+    session = row.keyword("session", "morning or afternoon", Session.from_name)
     if sessions.has(session) {
       fail BadRow { message: "the {session.name} is listed twice" }
     }
@@ -126,9 +119,9 @@ pub fn read(text: Str, date: Date) -> School {
     sessions[session] = (hours, read_codes(row))
     if session is :morning {
       opening = read_opening(row, hours.starts, date)
-      refuse_value(row, "carry_over", session)
+      row.refuse_values(["carry_over"], "for the morning")
     } else {
-      refuse_value(row, "opens", session)
+      row.refuse_values(["opens"], "for the afternoon")
       carries_over = read_carry_over(row)
     }
   })

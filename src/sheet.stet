@@ -28,6 +28,19 @@ pub fn Row.parsed<T: Owned>(self, column: Str, expected: Str, parse: fn(Str) -> 
   parse(cell) else fail BadRow { message: "{column} is \"{cell}\", but should be {expected}" }
 }
 
+// Like `parsed`, for a word that may be in any letter case. `from_name` gets it in lower case.
+pub fn Row.keyword<T: Owned>(self, column: Str, expected: Str, from_name: fn(Str) -> T?) -> T {
+  @parsed(column, expected, cell => from_name(cell.lower_ascii()))
+}
+
+// A value in a column that doesn't apply means that the clerk expected something else to happen.
+// `when` ends the message, as in "for the morning".
+pub fn Row.refuse_values(self, columns: [Str], when: Str) {
+  if columns.first_where(column => not @optional(column).is_empty()) is some(column) {
+    fail BadRow { message: "the {column} column has to be empty {when}" }
+  }
+}
+
 // Like `reader.next()`, but skips empty rows. A spreadsheet saves one as a line of commas.
 fn next_filled(edit reader: csv.Reader) -> Bool {
   claim if succeeds { csv.Reader.next never failed }
