@@ -114,6 +114,18 @@ fn read_corrections(
   })
 }
 
+// Gives each record to its student, in the order of the records' file.
+fn hand_out<T: Copy>(
+  filed: Map<Text, Filed<T>>,
+  edit students: Map<Text, Student>,
+  give: fn(edit Student, take Record<T>),
+) {
+  for _, entry in filed {
+    edit student = students.get(entry.student) else panic("each record's student was checked")
+    give(edit student, entry.record)
+  }
+}
+
 // Returns the students in their file's order. It stops at the first file that has problems, since
 // those would show up again as unknown ids in the next.
 pub fn read(files: Files) -> List<Student> {
@@ -129,20 +141,12 @@ pub fn read(files: Files) -> List<Student> {
     read_records(:excuse, files.excuses, ["id", "student", "from", "to"], students, read_excuse)
   read_corrections(files.corrections, edit arrivals, edit departures, edit excuses)
 
-  for _, filed in arrivals {
-    edit student = students.get(filed.student) else panic("each arrival's student was checked")
-    student.arrivals.push(filed.record)
-  }
-
-  for _, filed in departures {
-    edit student = students.get(filed.student) else panic("each departure's student was checked")
-    student.departures.push(filed.record)
-  }
-
-  for _, filed in excuses {
-    edit student = students.get(filed.student) else panic("each excuse's student was checked")
-    student.excuses.push(filed.record)
-  }
-
+  hand_out(arrivals, edit students, (edit student, take record) => student.arrivals.push(record))
+  hand_out(
+    departures,
+    edit students,
+    (edit student, take record) => student.departures.push(record),
+  )
+  hand_out(excuses, edit students, (edit student, take record) => student.excuses.push(record))
   students.values()
 }
