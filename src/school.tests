@@ -1,11 +1,20 @@
 import ./helpers { school_day, sessions_csv, today, when }
 
-fn problem_after(old_text: Str, new_text: Str) -> Text {
-  _ = read(sessions_csv.replace(old_text, new_text), today()) catch e {
-    return e.problems.join("\n")
-  }
-
+fn problem_in(text: Str) -> Text {
+  _ = read(text, today()) catch e { return e.problems.join("\n") }
   ""
+}
+
+fn problem_after(old_text: Str, new_text: Str) -> Text {
+  problem_in(sessions_csv.replace(old_text, new_text))
+}
+
+// Returns `sessions_csv` with one more column, and that column's two cells.
+fn with_column(name: Str, morning: Str, afternoon: Str) -> Text {
+  sessions_csv
+    .replace("session,", "session,{name},")
+    .replace("morning,", "morning,{morning},")
+    .replace("afternoon,", "afternoon,{afternoon},")
 }
 
 test "the school's times and each session's codes are read" {
@@ -39,20 +48,14 @@ test "each session is listed once, with all its codes" {
   expect problem_after(",U", ",") == "sessions.csv line 2: the unexcused column is empty"
 }
 
-fn with_opens(morning: Str, afternoon: Str = "") -> Text {
-  sessions_csv
-    .replace("session,", "session,opens,")
-    .replace("morning,", "morning,{morning},")
-    .replace("afternoon,", "afternoon,{afternoon},")
-}
-
 test "the morning may open at any time from midnight to its start" {
   opens = each("00:00", "5:00", "07:30:15", "08:45")
-  expect read(with_opens(opens), today()).day == Day { ..school_day(), opens: when(opens) }
+  expect read(with_column("opens", opens, ""), today()).day
+    == Day { ..school_day(), opens: when(opens) }
 }
 
 test "by default, the morning opens three hours before it starts, but not before midnight" {
-  text = each("{sessions_csv}", with_opens(""), with_opens(" ", " "))
+  text = each("{sessions_csv}", with_column("opens", "", ""), with_column("opens", " ", " "))
   (starts, opens) = each(
     ("08:45", "05:45"),
     ("03:00:01", "00:00:01"),
@@ -70,17 +73,14 @@ test "an opening time that's too late, isn't a time or is the afternoon's is ref
     ("07:00", "12:00", "line 3: the opens column has to be empty for the afternoon"),
     ("", "-", "line 3: the opens column has to be empty for the afternoon"),
   )
-  expect problem_after(sessions_csv, with_opens(morning, afternoon)) == "sessions.csv {problem}"
-}
-
-fn with_carry_over(morning: Str, afternoon: Str) -> Text {
-  with_opens(morning, afternoon).replace("opens", "carry_over")
+  expect problem_in(with_column("opens", morning, afternoon)) == "sessions.csv {problem}"
 }
 
 test "arrivals carry over just if the afternoon's cell says yes" {
   (cell, carries_over) =
     each(("yes", true), (" YES ", true), ("no", false), ("No", false), ("", false))
-  expect read(with_carry_over("", cell), today()).day == Day { ..school_day(), carries_over }
+  expect read(with_column("carry_over", "", cell), today()).day
+    == Day { ..school_day(), carries_over }
 }
 
 test "any other word for carry_over, or any in the morning's cell, is refused" {
@@ -89,21 +89,16 @@ test "any other word for carry_over, or any in the morning's cell, is refused" {
     ("yes", "yes", "line 2: the carry_over column has to be empty for the morning"),
     ("no", "", "line 2: the carry_over column has to be empty for the morning"),
   )
-  expect problem_after(sessions_csv, with_carry_over(morning, afternoon))
-    == "sessions.csv {problem}"
-}
-
-fn with_grace(morning: Str, afternoon: Str) -> Text {
-  with_opens(morning, afternoon).replace("opens", "grace")
+  expect problem_in(with_column("carry_over", morning, afternoon)) == "sessions.csv {problem}"
 }
 
 test "each session has its own grace, which moves none of the day's times" {
   (cell, grace_minutes) =
     each<(Str, GraceMinutes)>(("", 0), (" ", 0), ("0", 0), (" 5 ", 5), ("007", 7), ("60", 60))
   day = school_day()
-  expect read(with_grace(cell, ""), today()).day
+  expect read(with_column("grace", cell, ""), today()).day
     == Day { ..day, morning: Hours { ..day.morning, grace_minutes } }
-  expect read(with_grace("", cell), today()).day
+  expect read(with_column("grace", "", cell), today()).day
     == Day { ..day, afternoon: Hours { ..day.afternoon, grace_minutes } }
 }
 
@@ -123,8 +118,8 @@ test "a grace that isn't 0 to 60, in digits alone, is refused" {
     "18446744073709551621",
   )
   problem = "grace is \"{cell}\", but should be a whole number of minutes from 0 to 60"
-  expect problem_after(sessions_csv, with_grace(cell, "")) == "sessions.csv line 2: {problem}"
-  expect problem_after(sessions_csv, with_grace("", cell)) == "sessions.csv line 3: {problem}"
+  expect problem_in(with_column("grace", cell, "")) == "sessions.csv line 2: {problem}"
+  expect problem_in(with_column("grace", "", cell)) == "sessions.csv line 3: {problem}"
 }
 
 // The other session's codes are P, P, A and A, so it's never compared with this one.
@@ -140,7 +135,7 @@ test "a row is refused just if an absence shares a code with present or late" {
 
   text = sessions_csv.replace("AM,L,E,U", morning).replace("PM,l,e,u", afternoon)
   if Set.of(codes[..2]).has_any(Set.of(codes[2..])) {
-    problem = problem_after(sessions_csv, text)
+    problem = problem_in(text)
     expect problem.starts_with("sessions.csv line {Int(session) + 2}: ")
     expect problem.contains("both for an absence and for present or late")
   } else {
