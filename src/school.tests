@@ -48,6 +48,17 @@ test "each session is listed once, with all its codes" {
   expect problem_after(",U", ",") == "sessions.csv line 2: the unexcused column is empty"
 }
 
+test "a row counts as its session's once its times and codes are read, whatever its other cells" {
+  rows = with_column("opens", "09:00", "")
+  second_morning = "morning,,08:45,09:15,12:00,P,L,E,U\n"
+  expect problem_in(rows + second_morning).lines() == [
+    "sessions.csv line 2: the morning opens after it starts",
+    "sessions.csv line 4: the morning is listed twice",
+  ]
+  expect problem_in(rows.replace(",AM,", ",,") + second_morning)
+    == "sessions.csv line 2: the present column is empty"
+}
+
 test "the morning may open at any time from midnight to its start" {
   opens = each("00:00", "5:00", "07:30:15", "08:45")
   expect read(with_column("opens", opens, ""), today()).day
