@@ -45,6 +45,8 @@ pub proof fn absences_have_their_own_codes(
 }
 
 fn read_time(row: Row, column: Str, date: Date) -> Time {
+  claim if succeeds { wall_clock.whole_day(date).has(result) }
+
   clock = row.parsed(column, "a time such as 08:45", wall_clock.parse_time_of_day)
   wall_clock.at(date, clock)
 }
@@ -57,6 +59,10 @@ fn read_grace(row: Row) -> GraceMinutes {
 }
 
 fn read_hours(row: Row, date: Date) -> Hours {
+  claim if succeeds {
+    wall_clock.whole_day(date).has(result.starts) and wall_clock.whole_day(date).has(result.ends)
+  }
+
   starts = read_time(row, "starts", date)
   roll_closes = read_time(row, "roll_closes", date)
   ends = read_time(row, "ends", date)
@@ -72,6 +78,10 @@ fn read_hours(row: Row, date: Date) -> Hours {
 }
 
 fn read_opening(row: Row, starts: Time, date: Date) -> Time {
+  claim if succeeds and wall_clock.whole_day(date).has(starts) {
+    wall_clock.whole_day(date).from <= result <= starts
+  }
+
   if row.optional("opens").is_empty() {
     return max(starts - default_seconds_open, wall_clock.whole_day(date).from)
   }
@@ -105,43 +115,62 @@ fn read_codes(row: Row) -> Codes {
   Codes { present, late, excused, unexcused }
 }
 
+data Morning { hours: Hours, codes: Codes, opens: Time }
+data Afternoon { hours: Hours, codes: Codes, carries_over: Bool }
+
+// The rows that have been read so far, with their times on `date`. A session is `listed` once its
+// times and codes are read, so a second row for it is refused even if the first fails after that.
+type Sessions {
+  date: Date,
+  listed: Set<Session> = Set(),
+  morning: Morning? = none,
+  afternoon: Afternoon? = none,
+}
+  claim if @morning is some(morning) {
+    wall_clock.whole_day(@date).from <= morning.opens <= morning.hours.starts
+  }
+
+  claim if @afternoon is some(afternoon) { afternoon.hours.ends <= wall_clock.whole_day(@date).to }
+
+fn Sessions.add(edit self, row: Row) {
+  session = row.keyword("session", "morning or afternoon", Session.from_name)
+  if @listed.has(session) {
+    fail BadRow { message: "the {session.name} is listed twice" }
+  }
+
+  (hours, codes) = (read_hours(row, @date), read_codes(row))
+  @listed.add(session)
+  match session {
+    :morning => {
+      opens = read_opening(row, hours.starts, @date)
+      row.refuse_values(["carry_over"], "for the morning")
+      @morning = Morning { hours, codes, opens }
+    }
+    :afternoon => {
+      row.refuse_values(["opens"], "for the afternoon")
+      @afternoon = Afternoon { hours, codes, carries_over: read_carry_over(row) }
+    }
+  }
+}
+
 fn bad_file(message: Str) -> BadFile { BadFile { problems: ["{file}: {message}"] } }
 
 pub fn read(text: Str, date: Date) -> School {
-  var sessions = Map<Session, (Hours, Codes)>(), opening: Time? = none, carries_over = false
-  sheet.each_row(file, text, columns, row => {
-    session = row.keyword("session", "morning or afternoon", Session.from_name)
-    if sessions.has(session) {
-      fail BadRow { message: "the {session.name} is listed twice" }
-    }
-
-    hours = read_hours(row, date)
-    sessions[session] = (hours, read_codes(row))
-    if session is :morning {
-      opening = read_opening(row, hours.starts, date)
-      row.refuse_values(["carry_over"], "for the morning")
-    } else {
-      row.refuse_values(["opens"], "for the afternoon")
-      carries_over = read_carry_over(row)
-    }
-  })
-
-  (morning, morning_codes) = sessions.get(:morning) else fail bad_file("the morning is missing")
-  (afternoon, afternoon_codes) =
-    sessions.get(:afternoon) else fail bad_file("the afternoon is missing")
-  if afternoon.starts < morning.ends {
+  var sessions = Sessions { date }
+  sheet.each_row(file, text, columns, row => sessions.add(row))
+  morning = sessions.morning else fail bad_file("the morning is missing")
+  afternoon = sessions.afternoon else fail bad_file("the afternoon is missing")
+  if afternoon.hours.starts < morning.hours.ends {
     fail bad_file("the afternoon starts before the morning ends")
   }
 
-  span = wall_clock.whole_day(date)
-  opens = opening else panic("the morning's row gave its opening time")
-  if not span.from <= opens <= morning.starts or afternoon.ends > span.to {
-    panic("every time is on this date, and the morning opens by its start")
+  day = Day {
+    span: wall_clock.whole_day(sessions.date),
+    opens: morning.opens,
+    morning: morning.hours,
+    afternoon: afternoon.hours,
+    carries_over: afternoon.carries_over,
   }
 
-  School {
-    day: Day { span, opens, morning, afternoon, carries_over },
-    morning_codes,
-    afternoon_codes,
-  }
+  School { day, morning_codes: morning.codes, afternoon_codes: afternoon.codes }
 }
