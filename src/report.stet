@@ -5,10 +5,29 @@ import ./register { Student }
 import ./school { School }
 import ./timetable { Session }
 import ./wall_clock { Time }
-import ./warnings { Checker }
+import ./warnings { Checker, warns_of_all_ties }
 
 // The warnings are for what the clerk should look at before trusting the codes.
 pub type Report { pub readonly text: Text, pub readonly warnings: Set<Text> }
+
+fn add_session(
+  edit printout: Printout,
+  edit checker: Checker,
+  school: School,
+  student: Student,
+  session: Session,
+) {
+  // Each tie over a record that's listed is warned of, and no earlier warning is lost.
+  claim warns_of_all_ties(checker.found, student.in_session(school.day, session), checker.as_of)
+  claim every warning in old checker.found { checker.found.has(warning) }
+
+  decision = student.decide(school.day, session, checker.as_of)
+  printout.add_code(session, school.code(session, decision.mark), decision)
+
+  listed = student.in_session(school.day, session)
+  printout.add_records(session, listed)
+  checker.check_corrections(listed)
+}
 
 pub fn write(school: School, students: [Student], as_of: Time, now: Time) -> Report {
   // There's a report just when nobody is said to have arrived or left before the morning opens.
@@ -21,12 +40,7 @@ pub fn write(school: School, students: [Student], as_of: Time, now: Time) -> Rep
   for student in students {
     printout.add_name(student)
     for session in Session.all {
-      decision = student.decide(day, session, as_of)
-      printout.add_code(session, school.code(session, decision.mark), decision)
-
-      listed = student.in_session(day, session)
-      printout.add_records(session, listed)
-      checker.check_corrections(listed)
+      add_session(edit printout, edit checker, school, student, session)
     }
 
     checker.check_departures(student)
