@@ -82,7 +82,7 @@ fn session_arrivals(day: Day, session: Session, moves: Movements) -> List<Time> 
     if belongs(day, session, moves, arrival) { result.has(arrival) }
   }
 
-  window = day.arrival_window(session)
+  window = day.movement_window(session)
   arrivals = moves.arrivals.filter(arrival => window.has(arrival))
   back = first_after(arrivals, day.morning.ends - 1) else return arrivals
 
@@ -129,7 +129,10 @@ fn first_gap(moves: Movements, excuses: [Period], period: Period) -> Time? {
   none
 }
 
-// The excuses may be in any order, and from any day.
+// Returns the session's mark, and the times behind it. The first arrival that isn't undone makes
+// the student present or late, if it's by the close of roll call. Otherwise they're absent, and
+// that's excused if excuses cover all the time missed. The excuses may be in any order, and from
+// any day.
 pub fn decide(day: Day, session: Session, moves: Movements, excuses: [Period]) -> Decision {
   spec own_hours = if session is :morning { day.morning } else { day.afternoon }
   claim (result.mark is :present) == came_by(day, session, moves, present_until(own_hours))
@@ -281,7 +284,7 @@ pub spec fn agree_in(window: Period, a: [Time], b: [Time]) -> Bool {
 
 // Arrivals and departures outside a session's window have no say in any of its rules.
 pub proof fn only_the_window_counts(day: Day, session: Session, a: Movements, b: Movements) {
-  spec window = day.arrival_window(session)
+  spec window = day.movement_window(session)
   spec hours = day.hours(session)
 
   require agree_in(window, a.arrivals, b.arrivals), agree_in(window, a.departures, b.departures)

@@ -68,11 +68,11 @@ fn corrected(entry: Entry) -> Span? {
 }
 
 // These are the rows of `sessions`, where `carried` is an afternoon that says yes. An arrival or a
-// departure from `opens` until `shuts` is listed under the session.
-table Half  | opens: Int | starts: Int | closes: Int | ends: Int | shuts: Int {
-  morning   | 0          | 6           | 8           | 11        | 11
-  afternoon | 11         | 13          | 15          | 18        | 24
-  carried   | 0          | 13          | 15          | 18        | 24
+// departure between `lists_from` and `lists_until` is listed under the session.
+table Half  | lists_from: Int | starts: Int | closes: Int | ends: Int | lists_until: Int {
+  morning   | 0               | 6           | 8           | 11        | 11
+  afternoon | 11              | 13          | 15          | 18        | 24
+  carried   | 0               | 13          | 15          | 18        | 24
 }
 
 fn afternoon(carries: Bool) -> Half {
@@ -83,7 +83,7 @@ fn afternoon(carries: Bool) -> Half {
 // arrival in the afternoon, before it ends.
 fn went_out_unrecorded(entries: [Entry], from: Int) -> Bool {
   for hour in from..Half.afternoon.ends {
-    if hour >= Half.afternoon.opens and has_record_at(entries, :arrival, hour) { return true }
+    if hour >= Half.afternoon.lists_from and has_record_at(entries, :arrival, hour) { return true }
     if has_record_at(entries, :departure, hour) { return false }
   }
 
@@ -94,10 +94,12 @@ fn went_out_unrecorded(entries: [Entry], from: Int) -> Bool {
 fn session_arrivals(entries: [Entry], half: Half) -> List<Int> {
   List
     .filled_by(24, hour => hour)
-    .filter(hour => half.opens <= hour < half.shuts and has_record_at(entries, :arrival, hour))
+    .filter(
+      hour => half.lists_from <= hour < half.lists_until and has_record_at(entries, :arrival, hour)
+    )
     .filter(
       hour => not (half is :carried
-        and hour < Half.morning.shuts
+        and hour < Half.morning.lists_until
         and went_out_unrecorded(entries, hour))
     )
 }
@@ -233,7 +235,12 @@ fn takes_in(kind: Kind, version: Span?, hour: Int) -> Bool {
 }
 
 fn falls_in(kind: Kind, version: Span?, half: Half) -> Bool {
-  (from, to) = if kind is :excuse { (half.starts, half.ends) } else { (half.opens, half.shuts) }
+  (from, to) = if kind is :excuse {
+    (half.starts, half.ends)
+  } else {
+    (half.lists_from, half.lists_until)
+  }
+
   for hour in from..to {
     if takes_in(kind, version, hour) { return true }
   }

@@ -51,7 +51,7 @@ pub fn Printout.add_code(edit self, session: Session, code: Str, decision: Decis
 
 // `listed` has just the records that go under this session.
 pub fn Printout.add_records(edit self, session: Session, listed: Student) {
-  window = @day.arrival_window(session)
+  window = @day.movement_window(session)
   @add_times(:arrival, listed.arrivals, window)
   @add_times(:departure, listed.departures, window)
 

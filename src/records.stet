@@ -50,15 +50,7 @@ pub fn Record.winner(self, as_of: Time) -> Size? {
 
 // Returns what the record says at `as_of`, or none if it's canceled.
 pub fn Record.current<T: Copy + Equal>(self, as_of: Time) -> T? {
-  claim if every correction in @corrections { correction.effective > as_of } {
-    result == @original
-  } else {
-    any latest in @corrections {
-      result == latest.value
-        and latest.effective <= as_of
-        and every other in @corrections { not latest.effective < other.effective <= as_of }
-    }
-  }
+  claim if every correction in @corrections { correction.effective > as_of } { result == @original }
 
   claim if any correction in @corrections { correction.effective <= as_of } {
     any winner in @corrections { result == winner.value and wins(self, winner, as_of) }
@@ -84,8 +76,8 @@ spec fn is_reordering<T: Equal>(a: Record<T>, b: Record<T>) -> Bool {
 }
 
 // The same corrections give the same answer in whatever order they were typed in. A generic proof
-// would only be checked for Int, so each kind of record has its own.
-pub proof fn arrivals_ignore_typing_order(a: Record<Time>, b: Record<Time>, as_of: Time) {
+// would only be checked for Int, so there's one for arrivals and departures, and one for excuses.
+pub proof fn movements_ignore_typing_order(a: Record<Time>, b: Record<Time>, as_of: Time) {
   require is_reordering(a, b)
   claim a.current(as_of) == b.current(as_of)
 }

@@ -38,6 +38,7 @@ spec fn is_covered(student: Student, as_of: Time, moment: Int) -> Bool {
   }
 }
 
+// Returns the session's mark, from the student's records as the corrections leave them at `as_of`.
 pub fn Student.decide(self, day: Day, session: Session, as_of: Time) -> Decision {
   spec hours = if session is :morning { day.morning } else { day.afternoon }
   spec moves = @movements(as_of)
@@ -132,7 +133,7 @@ pub fn Student.in_session(self, day: Day, session: Session) -> Student {
   claim result.departures == @departures.filter(record => time_falls_in(record, day, session))
   claim result.excuses == @excuses.filter(record => excuse_falls_in(record, day, session))
 
-  window = day.arrival_window(session)
+  window = day.movement_window(session)
   period = day.hours(session).period()
   Student {
     id: @id,

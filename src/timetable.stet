@@ -41,7 +41,7 @@ pub fn Day.hours(self, session: Session) -> Hours {
 
 // The times at which an arrival or a departure bears on this session. An arrival at lunchtime is
 // early for the afternoon.
-pub fn Day.arrival_window(self, session: Session) -> Period {
+pub fn Day.movement_window(self, session: Session) -> Period {
   match session {
     :morning => Period { from: @span.from, to: @morning.ends }
     :afternoon if @carries_over => @span
