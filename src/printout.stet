@@ -14,7 +14,10 @@ pub fn Printout.new(day: Day, as_of: Time) -> Printout {
 }
 
 // Names and notes come from files, so a line break in one mustn't be able to forge a code.
-fn Printout.add_line(edit self, line: Str) { @text.add("{printf.replace_control_chars(line)}\n") }
+fn Printout.add_line(edit self, line: Str) {
+  @text.add(printf.replace_control_chars(line))
+  @text.push('\n')
+}
 
 pub fn Printout.add_name(edit self, student: Student) {
   @add_line("")

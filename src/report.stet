@@ -21,10 +21,11 @@ fn add_session(
   claim warns_of_all_ties(checker.found, student.in_session(school.day, session), checker.as_of)
   claim every warning in old checker.found { checker.found.has(warning) }
 
-  decision = student.decide(school.day, session, checker.as_of)
-  printout.add_code(session, school.code(session, decision.mark), decision)
-
+  // Deciding from the listed records saves a pass over the year's. The decision is the same, as
+  // `register.listed_records_explain_the_mark` proves.
   listed = student.in_session(school.day, session)
+  decision = listed.decide(school.day, session, checker.as_of)
+  printout.add_code(session, school.code(session, decision.mark), decision)
   printout.add_records(session, listed)
   checker.check_corrections(listed)
 }
