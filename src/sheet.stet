@@ -124,7 +124,10 @@ fn offer(row: Row, handle: fn(Row) fails BadRow) { handle(row) }
 pub fn each_row(file: Str, text: Str, columns: [Str], handle: fn(Row) fails BadRow) {
   // A row that's refused, or a line that isn't valid CSV, is never just skipped.
   claim if succeeds {
-    check_row never failed and offer never failed and csv.Reader.next never failed
+    read_heading never failed
+      and check_row never failed
+      and offer never failed
+      and csv.Reader.next never failed
   }
 
   // `csv.named_reader` would refuse an empty row that has the wrong number of commas.
