@@ -1,17 +1,71 @@
 # Attendance Session Coder
 
-Gives each student one attendance code for the morning and one for the afternoon, from arrivals,
-departures, excuses and corrections, and prints the records behind each code. It changes no file.
+This program takes a school's register. An attendance clerk runs it from a terminal at the end of
+the school day, and it gives each student one code for the morning and one for the afternoon. The
+codes are the school's own, for present, late, excused absence and unexcused absence.
 
-**Each session needs its own arrival,** unless you turn on [signing in once](#signing-in-once). So
-a child with no second one is absent in the afternoon. If your school has no lunch break, give as
-the morning's `ends` the time from which arrivals count for the afternoon. With an afternoon that
-starts at 13:00, that might be 12:45, so that a child who arrives at 12:58 is present for it.
+It works them out from the school's records of arrivals, departures and excuses, and from any
+corrections to those. Each code is printed with its reason and the records behind it. A student who
+turns up after roll call closes stays absent for that session. The program changes no file.
+
+## Coding a day
+
+A school keeps its records in one folder of CSV files, which a spreadsheet can save. The folder
+example/ holds a small school, in these five files.
+
+**sessions.csv** gives each session's times, and the school's four codes.
+
+    session,starts,roll_closes,ends,present,late,excused,unexcused
+    morning,08:45,09:15,12:00,P,L,E,U
+    afternoon,13:00,13:15,15:30,P,L,E,U
+
+**students.csv** lists the students.
+
+    id,name
+    S1,Ada Novak
+    S2,Ben Okafor
+    S3,Chloe Tan
+    S4,Dev Patel
+
+**arrivals.csv** has a row for each time that a student signed in.
+
+    id,student,time
+    A1,S1,2027-01-06 08:38
+    A2,S4,2027-01-06 09:40
+    A3,S2,2027-01-06 09:50
+    A4,S3,2027-01-06 10:20
+    A5,S2,2027-01-06 12:55
+    A6,S4,2027-01-06 12:58
+    A7,S1,2027-01-06 13:06
+
+**excuses.csv** says who may be away, and when. This excuse was written for the whole day.
+
+    id,student,from,to,note
+    E1,S3,2027-01-06,2027-01-06,dentist
+
+**corrections.csv** changes or cancels those records. Here Dev's arrival is corrected twice, and
+Chloe's excuse is cut down to two hours.
+
+    id,kind,record,effective,action,time,from,to,note
+    C1,arrival,A2,2027-01-06 14:00,change,2027-01-06 08:40,,,seen in class
+    C2,arrival,A2,2027-01-06 11:00,change,2027-01-06 09:04,,,
+    C3,excuse,E1,2027-01-06 09:00,change,,2027-01-06 08:30,2027-01-06 10:30,
+
+To build the program and code the example's day, run these two commands in this project's folder.
 
     stet build
     tmp/main example --date 2027-01-06 --as-of "2027-01-06 16:00"
 
-Part of what that prints:
+The second one prints this report. If your clock hasn't yet reached 15:30 on that date, it also
+warns that the school day isn't over.
+
+    Attendance for 2027-01-06, with the corrections in effect at 2027-01-06 16:00
+
+    S1 Ada Novak
+      morning    P  present: arrived at 08:38
+        arrival A1 at 08:38
+      afternoon  L  late: arrived at 13:06, after the start at 13:00
+        arrival A7 at 13:06
 
     S2 Ben Okafor
       morning    U  unexcused absence: arrived at 09:50, after roll call closed at 09:15; no excuse from 08:45
@@ -19,18 +73,63 @@ Part of what that prints:
       afternoon  P  present: arrived at 12:55
         arrival A5 at 12:55
 
-`--date` is the day to code, and defaults to today. `--as-of` is the moment at which corrections are
-judged to be in effect, and defaults to now. So at the end of a school day, just name the folder.
+    S3 Chloe Tan
+      morning    E  excused absence: arrived at 10:20, after roll call closed at 09:15; all the time missed is excused
+        arrival A4 at 10:20
+        excuse E1 from 00:00 to the end of 2027-01-06 (dentist), now from 08:30 to 10:30
+          correction C3, effective 09:00: from 08:30 to 10:30 [applies]
+      afternoon  U  unexcused absence: no arrival; no excuse from 13:00
+        excuse E1 from 00:00 to the end of 2027-01-06 (dentist), now from 08:30 to 10:30, outside this session
+          correction C3, effective 09:00: from 08:30 to 10:30 [applies]
 
-It exits with 0 when it has printed the codes, 1 for a mistake in a file (named with its line) or an
-arrival or departure before the morning opens (named by its id), 2 for a wrong option or a file that
-can't be read, and 3 if the output couldn't be written.
+    S4 Dev Patel
+      morning    P  present: arrived at 08:40
+        arrival A2 at 09:40, now at 08:40
+          correction C1, effective 14:00: at 08:40 (seen in class) [applies]
+          correction C2, effective 11:00: at 09:04 [overruled by C1]
+      afternoon  P  present: arrived at 12:58
+        arrival A6 at 12:58
+
+Ben missed the morning's roll call, so he stays absent, though he's present in the afternoon.
+Chloe's excuse covers the time that she missed in the morning, but not the afternoon. Dev is present
+because C1 has a later effective time than C2.
+
+### Your own school
+
+Copy example/ to a folder of your own, and replace its rows. At the end of a school day, you only
+need to name that folder, as in `tmp/main my-school`. There are two options.
+
+- `--date` is the day to code. It defaults to today.
+- `--as-of` is the moment at which corrections are judged to be in effect. It defaults to now.
+
+**Each session needs its own arrival,** unless you turn on [signing in once](#signing-in-once). So
+a child with no second one is absent in the afternoon. If your school has no lunch break, give as
+the morning's `ends` the time from which arrivals count for the afternoon. With an afternoon that
+starts at 13:00, that might be 12:45, so that a child who arrives at 12:58 is present for it.
+
+### Mistakes and warnings
+
+If a file has a mistake, even in a row for another day, the program prints no codes. It says what to
+mend, and you then run it again.
+
+    attendance: arrivals.csv line 9: there's no student "S9" in students.csv
+
+A warning points to something that you should check before you trust the codes. For example, there's
+one if nobody arrived on the date, and one if the school day isn't over yet, either by the clock or
+at `--as-of`. Warnings go to standard error, after the report, and don't change the exit code.
+
+| Exit code | What it means |
+|-|-|
+| 0 | The codes were printed. |
+| 1 | A file has a mistake, or an arrival or a departure is [before the morning opens](#mistyped-times). |
+| 2 | An option is wrong, or a file can't be read. |
+| 3 | The report couldn't be written. |
 
 ## The files
 
-The folder holds five CSV files in UTF-8. Copy example/ to start. All five have to be there, with
-their first line of column names, even if they have no rows. They may hold records for other days.
-To record who went home, add a sixth, departures.csv.
+The files are in UTF-8. All five have to be there, with their first line of column names, even if
+they have no rows. They may hold records for other days. To record who went home, add a sixth file,
+departures.csv, whose rows look like those of arrivals.csv.
 
 | File | Columns |
 |-|-|
@@ -58,26 +157,6 @@ To record who went home, add a sixth, departures.csv.
 - Arrivals, departures, excuses and corrections may have a `note` column, which is printed. Other
   columns, such as when a row was typed in, are ignored.
 
-### Stray quotes
-
-**Don't use `"` as a ditto mark.** In CSV it opens a cell that runs on to the next quote, over any
-rows between them. So a quoted cell of several lines is a mistake, named by its row's first line, if:
-
-- only spaces, or nothing, stand between its opening quote and the next comma or line's end, as with
-  a ditto mark. So a note can't begin with a line break.
-- two of its row's lines each have enough commas to be a row. This doesn't count a line break in a
-  column's name that holds no comma, so `Parent phone` on two lines is fine.
-
-**Two stray quotes can still pass unnoticed, and lose the rows from the first to the second.** The
-first has to begin a cell that has something else in it, as in `"bus` or `" again`, and the second
-has to end a cell on a later line, as `bus"` or a ditto mark does. They pass if at most one of the
-lines has enough commas to be a row, as when a row is short of cells. That looks just like a good
-cell of several lines, so type every row in full.
-
-A quote before the last column's name, with another after the first cell of the next line, looks
-like a name with a line break. That passes too, and loses the row, if it's the file's only one. With
-more rows, they have too few cells, unless further stray quotes join them up to the same width.
-
 ## How a code is chosen
 
 1. **Corrections.** Of a record's corrections whose effective time has come, the one with the latest
@@ -93,10 +172,13 @@ more rows, they have too few cells, unless further stray quotes join them up to 
 4. **Excuses.** An absence is *excused* if excuses cover all the time that was missed. That's from
    the session's start until the deciding arrival, and from each departure after that until the next
    arrival, but never past the session's end. Otherwise it's *unexcused*. So with an excuse until
-   10:30, arriving at 10:20 is excused, and arriving at 11:00 or never is not.
+   10:30, arriving at 10:20 is excused, and arriving at 11:00 or never is not. An excuse doesn't
+   change a present or late code.
 
-A departure with no arrival of that student before it that day gets a warning on standard error. The
-exit code stays 0.
+A record is listed under each session that it falls in, as first written or under any correction.
+That includes an excuse beside a present or late code.
+
+A departure gets a warning if that student has no arrival before it that day.
 
 ## A grace period
 
@@ -138,13 +220,13 @@ five past one is, no codes are printed, and each one is named. Mend its row, or 
 that changes or cancels it: it's judged as it stands after the corrections in effect at `--as-of`.
 One exactly at the opening time is fine, and so is an early one on another day.
 
-In an excuse or an effective time, such a time may be meant, so it's used as typed, and the exit
-code stays 0. A time is *doubtful* if it's after midnight and before the opening time. There's one
-warning on standard error, with the id and the time, for each:
+In an excuse or an effective time, such a time may be meant, so it's used as typed. A time is
+*doubtful* if it's after midnight and before the opening time. These get a warning, which gives the
+id and the time.
 
-- excuse, listed or not, whose `from` or `to` is a doubtful time on the day being coded. It's judged
-  as it stands after the corrections in effect, so a canceled one gets no warning.
-- listed correction whose `effective` is a doubtful time on any day.
+- An excuse gets one, listed or not, if its `from` or `to` is a doubtful time on the day being coded.
+  It's judged as it stands after the corrections in effect, so a canceled one gets no warning.
+- A correction that's listed in the report gets one if its `effective` is a doubtful time on any day.
 
 **A `to` at `00:00` leaves that day out, with no warning.** An excuse to `2027-01-06 00:00` ends as
 the 6th begins. To include the 6th, write the date alone, and check that your spreadsheet saves it
@@ -155,14 +237,34 @@ that way.
 `opens` as late as is true.
 
 A correction waits until its effective time. If it's listed in the report, and that time is later
-than both the clock and `--as-of`, as with 2072 typed for 2027, there's a warning on standard error.
-The exit code stays 0.
+than both the clock and `--as-of`, as with 2072 typed for 2027, there's a warning.
+
+## Stray quotes
+
+**Don't use `"` as a ditto mark.** In CSV it opens a cell that runs on to the next quote, over any
+rows between them. So a quoted cell of several lines is a mistake, named by its row's first line, if:
+
+- only spaces, or nothing, stand between its opening quote and the next comma or line's end, as with
+  a ditto mark. So a note can't begin with a line break.
+- two of its row's lines each have enough commas to be a row. This doesn't count a line break in a
+  column's name that holds no comma, so `Parent phone` on two lines is fine.
+
+**Two stray quotes can still pass unnoticed, and lose the rows from the first to the second.** This
+is a known limit, and it has two forms. Both look just like a good cell of several lines.
+
+- The first quote begins a cell that has something else in it, as in `"bus` or `" again`. The second
+  ends a cell on a later line, as `bus"` or a ditto mark does. They pass if at most one of the lines
+  has enough commas to be a row, as when a row is short of cells. So type every row in full.
+- The first quote comes before the last column's name, and the second comes after the first cell of
+  the next line. They pass, and lose that row, if it's the file's only one. Any further rows have
+  too few cells and are refused, unless more stray quotes join them up to the same width.
 
 ## What's proved, and what's tested
 
+A rule that's proved holds for every input. One that's only tested has been tried on many inputs.
 A *mark* is present, late, excused or unexcused, before it's turned into your school's code.
 
-Proved of the marks, for any records once they've been read and corrected:
+These things are proved of the marks, for any records once they've been read and corrected.
 
 - Each session is marked just as rules 2 to 4 of "How a code is chosen" and "Signing in once" say.
   So a student who turns up after roll call closes stays absent. One who turns up by then isn't
@@ -180,46 +282,67 @@ Proved of the marks, for any records once they've been read and corrected:
   undone. If it has arrivals and all are undone, "left at" is the last departure by its start.
   "No excuse from" is the first moment that the student missed with no excuse.
 
-Proved of the corrections, and of the records behind a mark:
+These are proved of the corrections, and of the records behind a mark.
 
 - Of the corrections in effect, the one with the latest effective time is used, and in a tie, the
   one with the highest id. Their order in the file makes no difference.
 - Each correction's outcome (applies, not in effect yet, overruled, lost a tie, or same as the
   winner) is right, and one that lost names the winner.
-- When a record is listed, a warning is made for each correction that ties with the winner and
-  disagrees.
+- For each record that's chosen for a session, a warning is made for each correction that ties with
+  the winner and disagrees.
 - The records that are chosen for a session are just those that fall in it, as first written or
   under any correction. With `carry_over` set to `yes`, the afternoon has all of the day's arrivals
   and departures. The chosen records alone give the same mark, for the same reason.
 
-Proved of the command:
+These are proved of the command.
 
-- It prints no codes if reading any file failed.
+- It prints no codes if reading any file failed, or if any row or cell was refused.
 - Once the files are read, it refuses to make a report just when an arrival or a departure, as
   corrected, is on that day and before the opening time.
 - The only codes that it prints are that report's. Once it has a report, it only exits with 0 if it
   has printed all of it.
 
-Only tested:
+These jobs are only tested.
 
 - **Reading the files.** That's finding every row, reading its cells and the school's settings, and
   handing each record to its student. It's also finding departures.csv, and stopping if that's
   needed and missing.
-- **Noticing a bad row.** It's proved that a cell which is refused stops the run. But which cells
-  are refused is only tested, and so is stopping for a repeated heading, a row with too many or too
-  few cells, a ditto mark, or a row between two stray quotes.
+- **Noticing a bad row.** That's deciding which rows and cells to refuse, such as a repeated heading,
+  a ditto mark, or a row between two stray quotes.
 - **Putting the report together.** That's giving each student both lines, each with the right
   session's mark and the school's code for it, and a line for each chosen record. It's also all the
   wording, including when a reason says "within the grace period".
-- **The warnings.** That's making the six kinds that aren't about ties, and printing any of them.
+- **The warnings.** That's making the six kinds that aren't about ties, and collecting and printing
+  any of them.
 - **The options and the exit codes.** That's using `--date` and `--as-of`, and exiting with 2 for a
   wrong option or a file that can't be read.
 
 The tests compare the whole report and its warnings with a separate model, on generated files in
 whole hours. They also check that every generated row is read back, add stray quotes, spaces,
-empty rows and pasted headings, damage the example's files, and run a year's files for 5,000
-students (two million arrivals, which take about 2 seconds and 700 MB, or 3 seconds and 900 MB with
-a million departures).
+empty rows and pasted headings, and damage the example's files. They run a year's files for 5,000
+students, with two million arrivals and a million departures, which takes 3 to 4 seconds and under
+1 GB of memory.
 
-Checked as it runs: six internal assumptions, such as that a record's student was already found.
-The program stops if one is ever false.
+Two assumptions are checked as the program runs, and it stops if one is ever false. One is that a
+record's student was already found. The other is that an unexcused absence has a first moment with
+no excuse.
+
+## Changing the program
+
+NOTES.md has the rules that must always hold, and the small ones that this page leaves out. Run
+`stet test --fix` as you work. A change is ready when `stet prove --thorough` and
+`stet test --thorough --scripts` pass.
+
+| In src/ | What it does |
+|-|-|
+| main | It reads the options, the files and the clock, and prints the report. |
+| sheet, stray_quotes | They read a CSV file, and refuse the rows that no file may have. |
+| school, loading | They turn the rows into the school's settings, its students and their records. |
+| records, marks, register | They choose among corrections, decide a mark, and choose the records to list. |
+| early_times, warnings, printout | They refuse early times, find the warnings, and word the report. |
+| report | It puts those three together. |
+| timetable, wall_clock | They hold the day's sessions, and read and show times. |
+
+A module's own tests are beside it, and src/model.tests has the separate model. The tests of the
+whole command are in src/command/, with a file for each topic, and src/main.tests says how to add
+one. The scripts in test/ run the built program.
