@@ -26,28 +26,34 @@
     doubtful, and those warnings change no code, no listed record and no exit code.
 
 ## Other rules that a user would notice
-- An excuse doesn't change a late or present mark. It's still listed beside it.
-- Excuses that touch or overlap add up. One that ends at 10:30 covers an arrival at exactly 10:30.
-- Seconds count: with a start at 08:45 and no grace, 08:45:01 is late. Fractions are refused.
-- Codes are compared as they're printed, so all control characters in them count as the same.
-- A grace may have leading zeros, as in `05`.
+
+### Sessions and times
 - Roll call closes at or after its session's start, and before its end. Sessions can't overlap.
+- A grace may have leading zeros, as in `05`.
+- Codes are compared as they're printed, so all control characters in them count as the same.
+- Fractions of a second are refused.
 - Times have no zone, so the hour that repeats when clocks go back can't be told apart.
+
+### Excuses and corrections
+- Excuses that touch or overlap add up. One that ends at 10:30 covers an arrival at exactly 10:30.
 - A correction replaces the record's whole value, and a later one can undo a cancellation. A
   correction can't itself be corrected: add another with a later effective time.
 - In a tie, the longer id is the higher, and ids of one length are compared character by character.
   Each Unicode code point counts as one character.
 - `--as-of` only selects corrections. Every arrival, departure and excuse in the files is used.
-- A record is listed under each session that it, or any correction to it, falls in.
-- With `yes`, the afternoon calls a listed arrival or departure "outside this session" whenever it
-  stands on another day, even if it was written there and the correction to move it doesn't apply.
-- A departure is warned of if no arrival, as corrected, is on the same day and at or before it. So a
-  second departure after one arrival isn't warned of, and nor is one that's canceled.
+
+### The report and its warnings
+- Students are printed in their file's order.
+- With `carry_over`, the afternoon calls a listed arrival or departure "outside this session"
+  whenever it stands on another day, even if it was written there and the correction to move it
+  doesn't apply.
+- The warning for a departure with no arrival goes by the records as corrected. One arrival at or
+  before it is enough, even for a second departure.
 - An excuse whose `from` and `to` are both doubtful gets one warning, which gives both times.
-- A listed correction's doubtful effective time is warned of even if it lost, or is still waiting.
 - A tie is only warned of if its record is listed, and it's between the winner and another.
-- `--as-of` doesn't choose the day: without `--date`, that's still today.
-- Students are printed in their file's order. Ids are case-sensitive, and unique within their file.
+
+### Files
+- Ids are case-sensitive, and unique within their file.
 - Spaces around a cell, empty rows, and the case of column names and keywords are ignored.
 - A file that's a link to somewhere outside the folder can't be read.
 - A departures.csv that's a broken link counts as there, and unreadable. One with no first line of
@@ -57,11 +63,8 @@
   line.
 - For a column's name that has both a line break and a comma, "enough commas to be a row" goes by
   the file's required columns.
-- In any file, a row repeats the column names if each required column's name is one of its cells,
-  in any order, whatever else it holds.
-- A bad row stops the run even if it's for another day. The bad rows of the first file that has any
-  are listed together, up to any line that isn't valid CSV.
-- Arrivals and departures are only checked against the opening time once every file has been read
-  without a bad row. A run that they stop prints no warnings.
-- A warning goes to standard error, and the exit code stays 0, if nobody arrived on the date, or if
-  the school day isn't over yet, either by the clock or at `--as-of`.
+- A row repeats the column names if each required column's name is one of its cells, in any order,
+  whatever else it holds.
+- The bad rows of the first file that has any are listed together, up to any line that isn't valid
+  CSV. Early arrivals and departures are only looked for once no file has a bad row, and a run that
+  they stop prints no warnings.
